@@ -1,0 +1,61 @@
+// The shape and speed of one disk. The balancer's predictions and the built-in simulator share it.
+
+// A length of simulated time, or a moment counted from the start of a replay.
+pub type Micros = Int where 0 <= it
+
+pub type Block = Int where 0 <= it
+
+// These two limits keep every block's number within 64 bits.
+pub type Count = Int where 1 <= it <= 1_000_000_000
+pub type Cylinder = Int where 0 <= it < 1_000_000_000
+
+pub data Geometry { cylinders: Count, blocks_per_cylinder: Count }
+
+pub const default_cylinders = 10_000
+pub const default_blocks_per_cylinder = 1_000
+
+// One turn of the platter, at 10,000 rpm.
+pub const turn_micros = 6_000
+
+// Any seek takes the time to settle, and crossing the whole disk adds the time to sweep.
+const settle_micros = 1_000
+const sweep_micros = 9_000
+
+pub fn Geometry.blocks(self) -> Int { @cylinders * @blocks_per_cylinder }
+
+// Returns none for a block past the end of the disk.
+pub fn Geometry.cylinder_of(self, block: Block) -> Cylinder? {
+  cylinder = block / @blocks_per_cylinder
+  if cylinder < @cylinders { cylinder } else { none }
+}
+
+// An arm accelerates for much of a seek, so the time grows with the square root of the distance.
+pub fn Geometry.seek_micros(self, from: Cylinder, to: Cylinder) -> Micros {
+  claim (result == 0) == (from == to)
+
+  if from == to { return 0 }
+  distance = (from - to).abs()
+  settle_micros + (sweep_micros * sweep_micros * distance / @cylinders).isqrt()
+}
+
+pub proof fn seeks_are_symmetric(geometry: Geometry, from: Cylinder, to: Cylinder) {
+  claim geometry.seek_micros(from, to) == geometry.seek_micros(to, from)
+}
+
+pub proof fn farther_is_never_cheaper(
+  geometry: Geometry,
+  near: Cylinder,
+  far: Cylinder,
+  to: Cylinder,
+) {
+  require (near - to).abs() <= (far - to).abs()
+
+  claim geometry.seek_micros(near, to) <= geometry.seek_micros(far, to)
+}
+
+// Two random cylinders are a third of the disk apart on average, and a block is half a turn away.
+pub fn Geometry.typical_request_micros(self) -> Micros {
+  claim result > 0
+
+  @seek_micros(0, @cylinders / 3) + turn_micros / 2
+}
