@@ -1,0 +1,48 @@
+// The built-in simulator of one half: a spinning disk that serves requests in the order they came.
+import ./disk { Cylinder, Geometry, Micros, turn_micros }
+import ./protocol { Completion, Half, Request }
+
+pub type Simulator {
+  geometry: Geometry,
+  // How far the platter has turned at time 0.
+  phase: Micros,
+  head: Cylinder = 0,
+  busy_until: Micros = 0,
+}
+
+pub table Refusal | message: LogLine {
+  malformed       | "expected ID TIME read|write BLOCK"
+  no_such_block   | "the block is past the end of the disk"
+  clock_overflow  | "the time is too large"
+}
+
+// A real mirror's spindles aren't in step, so half b is half a turn ahead.
+pub fn Simulator.new(geometry: Geometry, half: Half) -> Simulator {
+  Simulator { geometry, phase: if half is :a { 0 } else { turn_micros / 2 } }
+}
+
+// Seeks, waits for the block to come round, and passes over it.
+pub fn Simulator.serve(edit self, request: Request) -> Completion {
+  cylinder = @geometry.cylinder_of(request.block) else fail Refusal.no_such_block
+  started = max(request.sent, @busy_until)
+  seek = @geometry.seek_micros(@head, cylinder)
+
+  // Angles are measured in the time that the platter takes to turn through them.
+  slots = @geometry.blocks_per_cylinder
+  slot = request.block % slots
+  block_start = slot * turn_micros / slots
+  block_end = (slot + 1) * turn_micros / slots
+  angle_after_seek = started % turn_micros + seek + @phase
+  rotation = (block_start - angle_after_seek).floor_mod(turn_micros)
+
+  took = seek + rotation + block_end - block_start
+  @busy_until = started.checked_add(took) else fail Refusal.clock_overflow
+  @head = cylinder
+  Completion { id: request.id, took, head: cylinder }
+}
+
+// Returns the line that answers a request's line.
+pub fn Simulator.answer(edit self, line: [u8]) -> Text {
+  request = protocol.parse_request(line) else fail Refusal.malformed
+  @serve(request).line()
+}

@@ -1,0 +1,41 @@
+const geometry = Geometry { cylinders: 10_000, blocks_per_cylinder: 1_000 }
+
+test "a request takes a seek, a wait for its block and a transfer" {
+  var simulator = Simulator.new(geometry, :a)
+
+  // The seek takes 5,500, and block 0 comes round at 6,000.
+  expect simulator.answer("1 0 read 2500000") == "1 6006 2500\n"
+}
+
+test "the next block follows at once if it's queued, and otherwise takes a turn" {
+  var simulator = Simulator.new(geometry, :a)
+  expect simulator.answer("1 0 write 0") == "1 6 0\n"
+  expect simulator.answer("2 0 read 1") == "2 6 0\n"
+  expect simulator.answer("3 13 read 2") == "3 6005 0\n"
+}
+
+test "half b is half a turn ahead" {
+  var simulator = Simulator.new(geometry, :b)
+  expect simulator.answer("1 0 read 0") == "1 3006 0\n"
+}
+
+test "a request that can't be served is refused" {
+  var simulator = Simulator.new(geometry, :a)
+  expect simulator.answer("hello") fails :malformed
+  expect simulator.answer("1 0 read 10000000") fails :no_such_block
+  expect simulator.answer("1 9223372036854775807 read 0") fails :clock_overflow
+}
+
+test "a request takes its seek and under two turns" (
+  shape: Geometry,
+  half: Half,
+  sent: Size,
+  n: Size,
+) {
+  var simulator = Simulator.new(shape, half)
+  block = n % shape.blocks()
+  completion = simulator.serve(Request { id: 1, sent, operation: :read, block })
+  seek = shape.seek_micros(0, completion.head)
+  expect completion.head == block / shape.blocks_per_cylinder
+  expect seek <= completion.took < seek + 2 * turn_micros
+}
