@@ -1,0 +1,46 @@
+// Reads a trace, which has a line such as "1500 read 42" for each request.
+import ./disk { Block, Cylinder, Geometry, Micros }
+import ./protocol { Operation }
+
+// One request of a trace.
+pub data Access { arrival: Micros, operation: Operation, block: Block, cylinder: Cylinder }
+
+pub table Problem | message: LogLine {
+  wrong_shape     | "expected TIME read|write BLOCK"
+  bad_time        | "the time has to be a whole number of microseconds, from 0 and below 2^63"
+  out_of_order    | "the time is earlier than the previous request's"
+  bad_operation   | "the operation has to be read or write"
+  bad_block       | "the block has to be a whole number, from 0 and below 2^63"
+  no_such_block   | "the block is past the end of the disk (see --cylinders)"
+}
+
+pub data BadLine { line_number: Int, problem: Problem }
+
+// A trace as far as it has been read, in order of arrival.
+pub type Trace { geometry: Geometry, pub readonly accesses: List<Access> = [], lines_read: Int = 0 }
+
+pub fn Trace.new(geometry: Geometry) -> Trace { Trace { geometry } }
+
+pub fn Trace.add_line(edit self, line: [u8]) {
+  @lines_read += 1
+  (content, _comment) = line.cut('#')
+  if content.trim().is_empty() { return }
+
+  earliest = @accesses.last()?.arrival else 0
+  access = parse_access(content, @geometry, earliest) catch problem {
+    fail BadLine { line_number: @lines_read, problem }
+  }
+
+  @accesses.push(access)
+}
+
+fn parse_access(content: [u8], geometry: Geometry, earliest: Micros) -> Access {
+  text = content.utf8() else fail Problem.wrong_shape
+  [time, name, number] = text.words().list() else fail Problem.wrong_shape
+  arrival = time.parse_digits(10) else fail Problem.bad_time
+  if arrival < earliest { fail Problem.out_of_order }
+  operation = Operation.from_name(name) else fail Problem.bad_operation
+  block = number.parse_digits(10) else fail Problem.bad_block
+  cylinder = geometry.cylinder_of(block) else fail Problem.no_such_block
+  Access { arrival, operation, block, cylinder }
+}
