@@ -1,0 +1,32 @@
+import ./protocol { Operation }
+
+fn job(operation: Operation, block: Cylinder) -> Job {
+  Job { request: Request { id: 1, sent: 0, operation, block }, cylinder: block }
+}
+
+test "a block is out of date until the last of its writes is complete" {
+  var queue = Queue.new()
+  for each_job in [job(:write, 5), job(:read, 6), job(:write, 5)] { queue.add(each_job) }
+  expect queue.is_up_to_date(6)
+
+  for _ in 0..3 {
+    expect not queue.is_up_to_date(5)
+    _ = queue.complete_first(5)
+  }
+
+  expect queue.is_up_to_date(5) and queue.write_counts.is_empty()
+}
+
+test "the head is predicted at the last job, or where an idle half reported it" {
+  var queue = Queue.new()
+  expect queue.predicted_head() == 0
+
+  queue.add(job(:read, 5))
+  queue.add(job(:write, 9))
+  expect queue.predicted_head() == 9
+  expect queue.complete_first(5).request.block == 5
+  expect queue.predicted_head() == 9
+
+  _ = queue.complete_first(70)
+  expect queue.predicted_head() == 70
+}
