@@ -4,6 +4,12 @@ import ./disk { Block, Cylinder, Micros }
 pub type Half = a | b
 pub type Operation = read | write
 
+pub fn Half.other(self) -> Half {
+  claim result != self
+
+  if self is :a { :b } else { :a }
+}
+
 // `id` is the request's position in the trace, counting from 1.
 pub data Request { id: Int, sent: Micros, operation: Operation, block: Block }
 

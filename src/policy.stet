@@ -1,0 +1,55 @@
+// The policies that choose which half serves a read.
+import ./disk { Cylinder, Geometry, Micros }
+import ./protocol { Half }
+
+pub type Policy = predictive | alternating
+
+// How one half would do with a read that's sent now.
+pub data Forecast { is_up_to_date: Bool, queue_length: Size, head: Cylinder, cost: Micros }
+
+// Predicts how long it would take a half to get its head to the `target` cylinder.
+pub fn predicted_cost(
+  geometry: Geometry,
+  queue_length: Size,
+  head: Cylinder,
+  target: Cylinder,
+) -> Micros {
+  queue_length * geometry.typical_request_micros() + geometry.seek_micros(head, target)
+}
+
+pub proof fn shorter_and_nearer_costs_less(
+  geometry: Geometry,
+  short: Size,
+  near: Cylinder,
+  long: Size,
+  far: Cylinder,
+  target: Cylinder,
+) {
+  require short < long and (near - target).abs() <= (far - target).abs()
+
+  claim predicted_cost(geometry, short, near, target) < predicted_cost(geometry, long, far, target)
+}
+
+// Returns none if the read has to wait. `turn` is the half that didn't get the previous read. It
+// also settles ties, which are common, since a write leaves both heads in the same place.
+pub fn Policy.choose(self, turn: Half, a: Forecast, b: Forecast) -> Half? {
+  claim (result is none) == (not a.is_up_to_date and not b.is_up_to_date)
+  claim if result == :a { a.is_up_to_date }
+  claim if result == :b { b.is_up_to_date }
+  claim if a.is_up_to_date and b.is_up_to_date {
+    match self {
+      :predictive => (result == :a and a.cost <= b.cost) or (result == :b and b.cost <= a.cost)
+      :alternating => result == turn
+    }
+  }
+
+  match (a.is_up_to_date, b.is_up_to_date) {
+    (false, false) => none
+    (true, false) => :a
+    (false, true) => :b
+    (true, true) => match self {
+      :predictive => if a.cost < b.cost { :a } else if b.cost < a.cost { :b } else { turn }
+      :alternating => turn
+    }
+  }
+}
