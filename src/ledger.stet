@@ -1,0 +1,79 @@
+// Records each half's completions, and decides when a request is done.
+import ./disk { Micros }
+import ./protocol { Half, Operation }
+
+pub type ServedBy = one(Half) | both
+
+pub data Outcome { served_by: ServedBy, done: Micros }
+
+// When each half completed one request.
+pub type Progress {
+  pub readonly operation: Operation,
+  pub readonly on_a: Micros? = none,
+  pub readonly on_b: Micros? = none,
+}
+  // No read is completed by both halves.
+  claim @operation == :write or @on_a is none or @on_b is none
+
+pub fn Progress.new(operation: Operation) -> Progress {
+  claim result.operation == operation and result.on_a is none and result.on_b is none
+
+  Progress { operation }
+}
+
+fn Progress.awaits(self, half: Half) -> Bool {
+  match (@operation, half) {
+    (:read, _) => @on_a is none and @on_b is none
+    (:write, :a) => @on_a is none
+    (:write, :b) => @on_b is none
+  }
+}
+
+pub fn Progress.complete(edit self, half: Half, now: Micros) {
+  require @awaits(half)
+  claim @on_a == if half == :a { now } else { old @on_a }
+  claim @on_b == if half == :b { now } else { old @on_b }
+
+  match half {
+    :a => @on_a = now
+    :b => @on_b = now
+  }
+}
+
+// Returns none until the request is done.
+pub fn Progress.outcome(self) -> Outcome? {
+  // A write is done once both halves have completed it, and no sooner.
+  claim if @operation == :write {
+    if @on_a is some(a) and @on_b is some(b) {
+      result == Outcome { served_by: :both, done: max(a, b) }
+    } else {
+      result is none
+    }
+  }
+
+  // A read is done when its one half has completed it.
+  claim if @operation == :read {
+    if @on_a is some(done) {
+      result == Outcome { served_by: :one(:a), done }
+    } else if @on_b is some(done) {
+      result == Outcome { served_by: :one(:b), done }
+    } else {
+      result is none
+    }
+  }
+
+  match (@operation, @on_a, @on_b) {
+    (:write, some(a), some(b)) => Outcome { served_by: :both, done: max(a, b) }
+    (:read, some(done), _) => Outcome { served_by: :one(:a), done }
+    (:read, _, some(done)) => Outcome { served_by: :one(:b), done }
+    else => none
+  }
+}
+
+// Call this once the halves have nothing left to do.
+pub fn outcomes(ledger: [Progress]) -> List<Outcome> {
+  claim result.size == ledger.size
+  claim every index in 0..ledger.size { ledger[index].outcome() == result[index] }
+
+  ledger.map(progress => progress.outcome() else panic("a request was never completed"))
+}
