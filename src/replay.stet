@@ -1,0 +1,193 @@
+// Replays a trace under one policy, in simulated time.
+//
+// A simulator answers as fast as it can, which is usually before the simulated clock reaches the
+// moment that it reports. Such an answer is held back until then, so no policy can see the future.
+import ./disk { Block, Cylinder, Geometry, Micros }
+import ./ledger { Outcome, Progress }
+import ./policy { Forecast, Policy, predicted_cost }
+import ./protocol { Completion, Half, Request }
+import ./queue { Job, Queue }
+import ./trace { Access }
+
+// The two simulators. Each answers its requests in the order that they were sent.
+pub port Halves {
+  send(half: Half, request: Request)
+  receive(half: Half) within forever -> completed(Completion) | failed(Text)
+}
+
+// `reason` continues a sentence that begins with the half's name.
+pub data HalfFailed { half: Half, reason: Text }
+
+// `outcomes` is in the trace's order. `held_reads` counts the reads that had to wait for a write.
+pub data Run { outcomes: List<Outcome>, held_reads: Int }
+
+// When a half will complete the job that it's serving, and where its head will be.
+data Finish { at: Micros, head: Cylinder }
+
+type Side { queue: Queue = Queue.new(), free_since: Micros = 0, next_finish: Finish? = none }
+
+type Replay {
+  accesses: [Access],
+  geometry: Geometry,
+  policy: Policy,
+  a: Side = Side {},
+  b: Side = Side {},
+  now: Micros = 0,
+  turn: Half = :a,
+  // One entry for each access that has arrived.
+  ledger: List<Progress> = [],
+  // The positions in the trace of the reads that neither half may serve yet.
+  waiting: Map<Block, List<Size>> = Map(),
+  held_reads: Int = 0,
+}
+
+// The accesses have to be in order of arrival.
+pub fn run(accesses: [Access], geometry: Geometry, policy: Policy) -> Run {
+  claim never uses Halves.send except [Replay.send]
+
+  var replay = Replay { accesses, geometry, policy }
+  for access in accesses {
+    replay.advance(until: access.arrival)
+    replay.admit_next()
+  }
+
+  replay.advance(until: Int.max_value())
+  Run { outcomes: ledger.outcomes(replay.ledger), held_reads: replay.held_reads }
+}
+
+fn Replay.side(self, half: Half) -> edit Side {
+  if half is :a { @a } else { @b }
+}
+
+// Handles every completion up to and including `until`, and moves the clock there.
+fn Replay.advance(edit self, until: Micros) {
+  while @next_completion_time() is some(time) and time <= until {
+    @now = time
+
+    // If both halves finish together, a waiting read may choose between them.
+    var written = List<Block>()
+    for half in Half.all {
+      if @complete_if_due(half) is some(request) and request.operation is :write {
+        written.push(request.block)
+      }
+    }
+
+    @release_reads(written)
+  }
+
+  @now = until
+}
+
+// Returns none if both halves are idle.
+fn Replay.next_completion_time(edit self) -> Micros? {
+  for half in Half.all { @side(half).learn_finish(half, @geometry) }
+  Half.all.filter_map(half => @side(half).next_finish?.at).min()
+}
+
+// Waits for the simulator's answer about the job that it's serving, unless that's known already.
+fn Side.learn_finish(edit self, half: Half, geometry: Geometry) {
+  if @next_finish is not none { return }
+  request = @queue.jobs.first()?.request else return
+
+  Completion { id, took, head } = match Halves.receive(half) {
+    :completed(completion) => completion
+    :failed(reason) => fail HalfFailed { half, reason }
+    :timed_out | :canceled | :malformed => fail HalfFailed { half, reason: "didn't answer" }
+  }
+
+  if id != request.id {
+    fail HalfFailed { half, reason: "completed request {id} when {request.id} was next" }
+  }
+
+  if head >= geometry.cylinders {
+    fail HalfFailed { half, reason: "left its head on cylinder {head}, which doesn't exist" }
+  }
+
+  at = max(request.sent, @free_since).checked_add(took)
+    else fail HalfFailed { half, reason: "completed request {id} after the clock's last moment" }
+  @next_finish = Finish { at, head }
+}
+
+// Returns the request that the half completes at this moment, if there is one.
+fn Replay.complete_if_due(edit self, half: Half) -> Request? {
+  edit side = @side(half)
+  finish = try side.next_finish
+  if finish.at != @now { return none }
+
+  request = side.queue.complete_first(finish.head).request
+  side.free_since = @now
+  side.next_finish = none
+  @ledger[request.id - 1].complete(half, @now)
+  request
+}
+
+// Routes the reads that were waiting for these blocks and may now be served, in the trace's order.
+fn Replay.release_reads(edit self, written: [Block]) {
+  var released = List<Size>()
+  for block in written {
+    if @a.queue.is_up_to_date(block) or @b.queue.is_up_to_date(block) {
+      if @waiting.swap_remove(block) is some(reads) { released.append(reads) }
+    }
+  }
+
+  released.sort()
+  for index in released { @route_read(@job(index)) }
+}
+
+// Takes in the next access of the trace, which arrives at this moment.
+fn Replay.admit_next(edit self) {
+  job = @job(@ledger.size)
+  @ledger.push(Progress.new(job.request.operation))
+  match job.request.operation {
+    :read => @route_read(job)
+    :write => @mirror_write(job)
+  }
+}
+
+fn Replay.job(self, index: Size) -> Job {
+  Access { operation, block, cylinder, .. } = @accesses[index]
+  Job { request: Request { id: index + 1, sent: @now, operation, block }, cylinder }
+}
+
+fn Replay.mirror_write(edit self, job: Job) {
+  proved require job.request.operation == :write
+  claim Halves.send(:a, job.request) called and Halves.send(:b, job.request) called
+
+  @send(:a, job)
+  @send(:b, job)
+}
+
+fn Replay.route_read(edit self, job: Job) {
+  claim Halves.send.calls.size <= 1
+
+  if @policy.choose(@turn, @forecast(:a, job), @forecast(:b, job)) is some(half) {
+    @send(half, job)
+    @turn = half.other()
+  } else {
+    @waiting.get_or_insert(job.request.block, []).push(job.request.id - 1)
+    @held_reads += 1
+  }
+}
+
+fn Replay.forecast(self, half: Half, job: Job) -> Forecast {
+  backlog = @side(half).queue
+  head = backlog.predicted_head()
+  Forecast {
+    is_up_to_date: backlog.is_up_to_date(job.request.block),
+    queue_length: backlog.jobs.size,
+    head,
+    cost: predicted_cost(@geometry, backlog.jobs.size, head, job.cylinder),
+  }
+}
+
+// Every request reaches a half through here, and no read reaches one that owes a write of its
+// block.
+fn Replay.send(edit self, half: Half, job: Job) {
+  proved require job.request.operation == :write
+    or not @side(half).queue.owes_write(job.request.block)
+  claim before Halves.send(to, request) { to == half and request == job.request }
+  claim @side(half).queue.jobs.items() == old @side(half).queue.jobs.items() + [job]
+
+  @side(half).queue.add(job)
+  Halves.send(half, job.request)
+}
