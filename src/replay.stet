@@ -72,7 +72,7 @@ fn Replay.advance(edit self, until: Micros) {
       }
     }
 
-    @release_reads(written)
+    for block in written { @release_reads(block) }
   }
 
   @now = until
@@ -121,17 +121,12 @@ fn Replay.complete_if_due(edit self, half: Half) -> Request? {
   request
 }
 
-// Routes the reads that were waiting for these blocks and may now be served, in the trace's order.
-fn Replay.release_reads(edit self, written: [Block]) {
-  var released = List<Size>()
-  for block in written {
-    if @a.queue.is_up_to_date(block) or @b.queue.is_up_to_date(block) {
-      if @waiting.swap_remove(block) is some(reads) { released.append(reads) }
-    }
-  }
-
-  released.sort()
-  for index in released { @route_read(@job(index)) }
+// Routes the reads that were waiting for this block, in the trace's order, if a half may serve
+// them.
+fn Replay.release_reads(edit self, block: Block) {
+  if not @a.queue.is_up_to_date(block) and not @b.queue.is_up_to_date(block) { return }
+  reads = @waiting.swap_remove(block) else return
+  for index in reads { @route_read(@job(index)) }
 }
 
 // Takes in the next access of the trace, which arrives at this moment.

@@ -1,14 +1,15 @@
 import ./ledger { ServedBy }
+import ./model
 import ./protocol { Operation }
 
 // Ten blocks to a cylinder.
 const geometry = Geometry { cylinders: 100, blocks_per_cylinder: 10 }
 
 // A half takes the times in `pace` for its requests, over and over.
-type FakeHalf { pace: List<Micros>, served: Int = 0, inbox: Deque<Request> = Deque() }
+type FakeHalf { pace: List<Int>, served: Int = 0, inbox: Deque<Request> = Deque() }
 type FakeHalves { a: FakeHalf, b: FakeHalf }
 
-fn halves(pace_a: [Micros], pace_b: [Micros]) -> FakeHalves {
+fn halves(pace_a: [Int], pace_b: [Int]) -> FakeHalves {
   FakeHalves { a: FakeHalf { pace: pace_a }, b: FakeHalf { pace: pace_b } }
 }
 
@@ -88,4 +89,99 @@ test "a completion that can't be right fails the run" {
 test "a half that doesn't answer fails the run" {
   Halves.receive.answer_next(each(:failed("died"), :timed_out, :canceled, :malformed))
   expect run([access(1, :read, 0)], geometry, :predictive) fails HalfFailed { half: :a, .. }
+}
+
+// Generated traces use few blocks and short times, so that requests overlap and tie.
+table Spot     | block: Block {
+  first        | 0
+  beside_first | 1
+  middle       | 400
+  last         | 999
+}
+
+type Tick = Int where 0 <= it <= 6
+type Pace = List<Tick> where it.size > 0
+data Step { gap: Tick, operation: Operation, spot: Spot }
+
+// Searching the recorded calls is slow, so the tests that do it take short traces.
+type FewSteps = List<Step> where it.size <= 24
+
+fn times(pace: Pace) -> List<Int> { pace.map(tick => Int(tick)) }
+
+fn trace_of(steps: [Step]) -> List<Access> {
+  var accesses = List<Access>(), now = 0
+  for step in steps {
+    now += step.gap / 2
+    accesses.push(access(now, step.operation, step.spot.block))
+  }
+
+  accesses
+}
+
+// Works out, from the recorded calls alone, when a half completed a request.
+fn completion_time(half: Half, id: Int) -> Int? {
+  sends = Halves.send.calls.filter(call => call.args.half == half)
+  var time = 0
+  for index, answer in Halves.receive.calls.filter(call => call.args.half == half) {
+    some(:completed(completion)) = answer.result else return none
+    time = max(time, sends[index].args.request.sent) + completion.took
+    if completion.id == id { return time }
+  }
+
+  none
+}
+
+test "a half has completed a block's writes before a read of it reaches that half" (
+  steps: FewSteps,
+  policy: Policy,
+  pace_a: Pace,
+  pace_b: Pace,
+) {
+  with Halves = halves(times(pace_a), times(pace_b)) {
+    _ = run(trace_of(steps), geometry, policy)
+    expect before Halves.send(half, request) {
+      request.operation is :write or Halves.send.calls.all(call => {
+        earlier = call.args.request
+        earlier.operation is :read
+          or earlier.block != request.block
+          or (completion_time(half, earlier.id) is some(time) and time <= request.sent)
+      })
+    }
+  }
+}
+
+test "a read is served once, and a write ends with the slower half" (
+  steps: FewSteps,
+  policy: Policy,
+  pace_a: Pace,
+  pace_b: Pace,
+) {
+  with Halves = halves(times(pace_a), times(pace_b)) {
+    outcomes = run(trace_of(steps), geometry, policy).outcomes
+    expect outcomes.size == steps.size
+    for index, step in steps {
+      id = index + 1
+      sent_to =
+        Halves.send.calls.filter(call => call.args.request.id == id).map(call => call.args.half)
+      done = sent_to.filter_map(half => completion_time(half, id)).max()
+      expect outcomes[index].done == done
+      match outcomes[index].served_by {
+        :one(half) => expect step.operation is :read and sent_to == [half]
+        :both => expect step.operation is :write and sent_to == [:a, :b]
+      }
+    }
+  }
+}
+
+test "a replay matches the slow model" (
+  steps: List<Step>,
+  policy: Policy,
+  pace_a: Pace,
+  pace_b: Pace,
+) {
+  accesses = trace_of(steps)
+  with Halves = halves(times(pace_a), times(pace_b)) {
+    expect run(accesses, geometry, policy).outcomes.map(found => some(found))
+      == model.outcomes(accesses, policy, times(pace_a), times(pace_b))
+  }
 }

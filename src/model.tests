@@ -1,0 +1,104 @@
+// A slow, plain replay for the tests to compare with. It ticks through every microsecond, searches
+// lists where the real one keeps counts, and calls none of the real one's code.
+import ./ledger { Outcome }
+import ./policy { Policy }
+import ./trace { Access }
+
+// `queue` holds positions in the trace, and `worked` is the time spent on the first of them.
+type Disk {
+  pace: List<Int>,
+  queue: List<Int> = [],
+  served: Int = 0,
+  worked: Int = 0,
+  head: Int = 0,
+}
+
+type Model {
+  trace: [Access],
+  policy: Policy,
+  disks: List<Disk>,
+  outcomes: List<Outcome?>,
+  last_reader: Int = 1,
+  waiting: List<Int> = [],
+}
+
+// The disks have 100 cylinders, and take the times in their paces over and over.
+pub fn outcomes(trace: [Access], policy: Policy, pace_a: [Int], pace_b: [Int]) -> List<Outcome?> {
+  disks: List<Disk> = [Disk { pace: pace_a }, Disk { pace: pace_b }]
+  var model = Model { trace, policy, disks, outcomes: trace.map(_ => none) }, now = 0
+  while model.outcomes.has(none) {
+    model.settle(now)
+    for index, access in trace {
+      if access.arrival != now { continue }
+      if access.operation is :write {
+        for edit disk in model.disks { disk.queue.push(index) }
+      } else {
+        model.route(index)
+      }
+
+      model.settle(now)
+    }
+
+    for edit disk in model.disks {
+      if not disk.queue.is_empty() { disk.worked += 1 }
+    }
+
+    now += 1
+  }
+
+  model.outcomes
+}
+
+fn Disk.is_finishing(self) -> Bool {
+  not @queue.is_empty() and @worked == @pace[@served % @pace.size]
+}
+
+fn Model.settle(edit self, now: Int) {
+  while @disks.any(disk => disk.is_finishing()) {
+    for side in 0..2 {
+      if @disks[side].is_finishing() { @finish(side, now) }
+    }
+
+    for index in replace(edit @waiting, []) { @route(index) }
+  }
+}
+
+fn Model.finish(edit self, side: Int, now: Int) {
+  edit disk = @disks[side]
+  index = disk.queue.remove(0)
+  disk.served += 1
+  disk.worked = 0
+  disk.head = @trace[index].cylinder
+  if @trace[index].operation is :read {
+    @outcomes[index] = Outcome { served_by: :one(if side == 0 { :a } else { :b }), done: now }
+  } else if not @disks[1 - side].queue.has(index) {
+    @outcomes[index] = Outcome { served_by: :both, done: now }
+  }
+}
+
+fn Model.route(edit self, index: Int) {
+  block = @trace[index].block
+  allowed = [1 - @last_reader, @last_reader].filter(side => {
+    @disks[side].queue.all(
+      queued => @trace[queued].operation is :read or @trace[queued].block != block
+    )
+  })
+
+  side = allowed.min_by(side => if @policy is :predictive { @cost(side, index) } else { 0 }) else {
+    @waiting.push(index)
+    return
+  }
+
+  @last_reader = side
+  @disks[@last_reader].queue.push(index)
+}
+
+fn Model.cost(self, side: Int, index: Int) -> Int {
+  disk = @disks[side]
+  head = if disk.queue.last() is some(last) { @trace[last].cylinder } else { disk.head }
+  disk.queue.size * (seek(33) + 3_000) + seek((head - @trace[index].cylinder).abs())
+}
+
+fn seek(distance: Int) -> Int {
+  if distance == 0 { 0 } else { 1_000 + (810_000 * distance).isqrt() }
+}
