@@ -1,0 +1,130 @@
+// Lays out the results of the two policies side by side.
+import unicode
+import ./disk { Micros }
+import ./ledger { ServedBy }
+import ./protocol { Half, Operation }
+import ./replay { Run }
+import ./statistics { summarize }
+import ./trace { Access }
+
+pub data Comparison { accesses: [Access], predictive: Run, alternating: Run }
+  where predictive.outcomes.size == accesses.size and alternating.outcomes.size == accesses.size
+
+const headings: List<Text> = [
+  "request", "arrival_us", "operation", "block", "half", "latency_us", "alt_half", "alt_latency_us",
+]
+
+// Writes a heading and a line for each request. A trace may be long, so the lines aren't kept.
+pub fn Comparison.write_requests<E>(self, add: fn([u8]) fails E) {
+  var widths: List<Size> = headings.map(heading => heading.size)
+  for index in 0..@accesses.size {
+    for column, cell in @request_cells(index) { widths[column] = max(widths[column], cell.size) }
+  }
+
+  add(aligned(headings, widths))
+  for index in 0..@accesses.size { add(aligned(@request_cells(index), widths)) }
+}
+
+fn Comparison.request_cells(self, index: Size) -> List<Text> {
+  access = @accesses[index]
+  [
+    "{index + 1}",
+    "{access.arrival}",
+    access.operation.name,
+    "{access.block}",
+    label(@predictive.outcomes[index].served_by),
+    "{@latency(@predictive, index)}",
+    label(@alternating.outcomes[index].served_by),
+    "{@latency(@alternating, index)}",
+  ]
+}
+
+fn label(served_by: ServedBy) -> Text {
+  match served_by {
+    :one(half) => half.name
+    :both => "both"
+  }
+}
+
+fn aligned(cells: [Text], widths: [Size]) -> Text {
+  var line = ""
+  for column, cell in cells {
+    if column > 0 { line.add("  ") }
+    line.add(cell.pad_start(widths[column]))
+  }
+
+  line + "\n"
+}
+
+fn Comparison.latency(self, run: Run, index: Size) -> Micros {
+  run.outcomes[index].done - @accesses[index].arrival
+}
+
+// In the trace's order.
+fn Comparison.latencies(self, run: Run, operation: Operation) -> List<Micros> {
+  var found = List<Micros>()
+  for index, access in @accesses {
+    if access.operation == operation { found.push(@latency(run, index)) }
+  }
+
+  found
+}
+
+pub fn Comparison.summary(self) -> Text {
+  reads = @accesses.count(access => access.operation is :read)
+  var rows: List<List<Text>> = [["", "predictive", "alternating", "change"]]
+  for half in Half.all {
+    rows.push([
+      "reads on half {half.name}",
+      share(@predictive, half, reads),
+      share(@alternating, half, reads),
+    ])
+  }
+
+  rows.push(["reads held for a write", "{@predictive.held_reads}", "{@alternating.held_reads}"])
+  for operation in Operation.all { rows.append(@latency_rows(operation)) }
+
+  counts =
+    "{reads.with_noun("read", "reads")}, {(@accesses.size - reads).with_noun("write", "writes")}"
+  "{counts}\n{unicode.format_table(rows, [:left, :right, :right, :right])}{@verdict()}\n"
+}
+
+fn share(run: Run, half: Half, reads: Int) -> Text {
+  served = run.outcomes.count(outcome => outcome.served_by == :one(half))
+  if reads == 0 { "0" } else { "{served} ({percent(served, reads)})" }
+}
+
+// There are no rows for an operation that the trace doesn't have.
+fn Comparison.latency_rows(self, operation: Operation) -> List<List<Text>> {
+  ours = summarize(@latencies(@predictive, operation)) else return []
+  naive = summarize(@latencies(@alternating, operation)) else return []
+  [
+    latency_row(operation, "mean", ours.mean, naive.mean),
+    latency_row(operation, "median", ours.median, naive.median),
+    latency_row(operation, "p99", ours.p99, naive.p99),
+    latency_row(operation, "max", ours.max, naive.max),
+  ]
+}
+
+fn latency_row(operation: Operation, measure: Str, ours: Micros, naive: Micros) -> List<Text> {
+  ["{operation.name} latency, {measure} (us)", "{ours}", "{naive}", change(ours, naive)]
+}
+
+fn change(ours: Micros, naive: Micros) -> Text {
+  if naive == 0 { return "n/a" }
+  sign = if ours > naive { "+" } else if ours < naive { "-" } else { "" }
+  "{sign}{percent((ours - naive).abs(), naive)}"
+}
+
+fn percent(part: Int, whole: Int) -> Text { "{(100.0 * F64(part) / F64(whole)).to_fixed(1)}%" }
+
+fn Comparison.verdict(self) -> Text {
+  naive = @latencies(@alternating, :read)
+  var faster = 0, slower = 0
+  for index, ours in @latencies(@predictive, :read) {
+    if ours < naive[index] { faster += 1 }
+    if ours > naive[index] { slower += 1 }
+  }
+
+  "predictive reads: {faster} faster, {slower} slower, {naive.size - faster - slower} the same"
+}
