@@ -1,0 +1,72 @@
+import exec { FakeExec, FakeStreams, Script, ScriptStep, Scripts }
+
+with Exec, Scripts = FakeExec.new(), Net = FakeStreams.new()
+
+// Half a is sent two requests and follows the script, while half b stays idle. Returns what half a
+// completed, or else what went wrong.
+fn talk_to(script: Script) -> Text {
+  Exec.register("half-a", script)
+  Exec.register("half-b", Script { steps: [:read_to_end] })
+  var halves = Processes.start(10s, half => if half is :a { "half-a" } else { "half-b" })
+  var heard = ""
+  with Halves = edit halves {
+    for id in 1..=2 {
+      Halves.send(:a, Request { id, sent: 0, operation: :read, block: 5 })
+    }
+
+    for _ in 1..=2 {
+      match Halves.receive(:a) {
+        :completed(completion) => heard.add(completion.line())
+        :failed(reason) => return reason
+        :timed_out | :canceled | :malformed => panic("nothing interrupts this test")
+      }
+    }
+  }
+
+  halves.finish() catch e { return e.reason }
+  heard
+}
+
+fn says(output: Str, then: ScriptStep = :read_to_end, code: Int = 0) -> Script {
+  Script { steps: [:read_until("2 0 read 5\n"), :stdout(output), then], code }
+}
+
+const answers = "1 100 0\n2 50 7\n"
+
+test "completions may come in pieces, and each has its own time limit" {
+  steps: List<ScriptStep> = [
+    :sleep(9s),
+    :stdout("1 10"),
+    :stdout("0 0\r\n2 "),
+    :sleep(9s),
+    :stdout("50 7\n"),
+    :read_to_end,
+  ]
+
+  expect talk_to(Script { steps }) == answers
+  expect Exec.stdin_of(0) == "1 0 read 5\n2 0 read 5\n"
+}
+
+test "a half that ends badly is reported" {
+  (script, reason) = each(
+    (says("1 100 0\n", then: :sleep(0s)), "exited with requests unanswered"),
+    (says("1 100 0\n", then: :sleep(0s), code: 3), "exited with code 3"),
+    (says(answers, code: 4), "exited with code 4"),
+    (says("1 100 0\n2 50 7", then: :sleep(0s)), "exited in the middle of a line"),
+    (says("1 100 0\n"), "kept us waiting for 10s (see --timeout)"),
+    (says(answers, then: :sleep(1h)), "kept us waiting for 10s (see --timeout)"),
+    (Script { runnable: false }, "couldn't start: it isn't a program"),
+  )
+
+  expect talk_to(script) == reason
+}
+
+test "a half that talks nonsense is reported" {
+  (output, reason) = each(
+    ("hello\n", "wrote a line that isn't ID TOOK CYLINDER: hello"),
+    ("{answers}2 50 7\n", "completed more requests than it was sent"),
+    ("1".repeat(5_000), "wrote a line of over 4096 bytes"),
+  )
+
+  expect talk_to(says(output)) == reason
+}
