@@ -1,9 +1,16 @@
-// The command line. `mirror disk` is the simulator of one half.
+// The command line. `mirror replay` is the balancer, which starts a `mirror disk` for each half.
 import cli
+import exec
 import io
+import system
 import ./disk { Geometry }
+import ./policy { Policy }
+import ./processes { Processes }
 import ./protocol { Half }
+import ./replay { HalfFailed, Halves, Run }
+import ./report { Comparison }
 import ./simulator { Simulator }
+import ./trace { Access, Trace }
 
 // Compares read policies for a two-disk mirror.
 data Options {
@@ -14,17 +21,89 @@ data Options {
 }
 
 type Subcommand =
+  | replay(trace: cli.FileOrDash, ReplayOptions)  // replay a trace under both policies, and report
   | disk(DiskOptions)  // simulate one half, answering the requests on standard input
+
+data ReplayOptions {
+  summary: Bool,            // leave out the line for each request
+  simulator: cli.Setting?,  // run this program for each half, in place of the built-in one
+  timeout: Timeout = 1m,    // how long a simulator may take to answer, in real time
+}
+
+type Timeout = Duration where it > 0s, "has to be more than 0s"
 
 data DiskOptions {
   half: Half = :a,  // which half this is
 }
 
 Options is cli.Cli { command as "COMMAND" }
+ReplayOptions is cli.Cli { simulator as "--simulator PROGRAM" }
 DiskOptions is cli.Cli { half as "--half" }
 
-// The exit code when the command line or the input is at fault.
+// The exit codes.
+const run_failed: u8 = 1
 const bad_input: u8 = 2
+
+fn read_trace(file: cli.FileOrDash, geometry: Geometry) -> List<Access> {
+  var so_far = Trace.new(geometry)
+  io.reader_or_stdin(file.path()).each_line(line => so_far.add_line(line))
+  so_far.accesses
+}
+
+fn simulator_command(program: cli.Setting?, geometry: Geometry, half: Half) -> Command {
+  Geometry { cylinders, blocks_per_cylinder: blocks } = geometry
+  name = exec.any_argument(half.name)
+  if program is some(chosen) {
+    "{chosen.setting()} --half {name} --cylinders {cylinders} --blocks-per-cylinder {blocks}"
+  } else {
+    "/proc/self/exe disk --half {name} --cylinders {cylinders} --blocks-per-cylinder {blocks}"
+  }
+}
+
+// Each run gets new simulators, so that neither policy starts with heads that the other placed.
+fn run_policy(
+  accesses: [Access],
+  geometry: Geometry,
+  policy: Policy,
+  options: ReplayOptions,
+) -> Run {
+  var halves =
+    Processes.start(options.timeout, half => simulator_command(options.simulator, geometry, half))
+  run = with Halves = edit halves { replay.run(accesses, geometry, policy) }
+  halves.finish()
+  run
+}
+
+fn compare_policies(file: cli.FileOrDash, geometry: Geometry, options: ReplayOptions) -> u8 {
+  accesses = read_trace(file, geometry) catch e {
+    return match e {
+      trace.BadLine(bad) =>
+        io.report(bad_input, "mirror: line {bad.line_number}: {bad.problem.message}")
+      io.Error(reason) => io.report(bad_input, "mirror: {reason}")
+    }
+  }
+
+  comparison = Comparison {
+    accesses,
+    predictive: run_policy(accesses, geometry, :predictive, options),
+    alternating: run_policy(accesses, geometry, :alternating, options),
+  } catch HalfFailed(e) {
+    return io.report(run_failed, "mirror: half {e.half} {system.unquoted_line(e.reason)}")
+  }
+
+  io.with_stdout(add => {
+    if not options.summary {
+      comparison.write_requests(add)
+      add("\n")
+    }
+
+    add(comparison.summary())
+  }) catch e {
+    return io.report(run_failed, "mirror: the report is incomplete: {e}")
+  }
+
+  0
+}
 
 fn simulate_half(geometry: Geometry, half: Half) -> u8 {
   var half_disk = Simulator.new(geometry, half), line_number = 0
@@ -37,7 +116,7 @@ fn simulate_half(geometry: Geometry, half: Half) -> u8 {
     return match e {
       simulator.Refusal(refusal) =>
         io.report(bad_input, "mirror disk: line {line_number}: {refusal.message}")
-      io.Error(reason) => io.report(1, "mirror disk: {reason}")
+      io.Error(reason) => io.report(run_failed, "mirror disk: {reason}")
     }
   }
 
@@ -52,6 +131,7 @@ fn main() -> u8 {
   }
 
   match options.command {
+    :replay(file, replay_options) => compare_policies(file, geometry, replay_options)
     :disk(disk_options) => simulate_half(geometry, disk_options.half)
   }
 }

@@ -1,7 +1,19 @@
 // These tests run the real main on a simulated machine.
+import exec { Script, Scripts }
 import server/scenarios { CommandResult, becomes_true, run_command, start_command }
 
-fn with_tool(scene: fn()) { scenarios.run(main, autostart: false, scene) }
+const sample = "0 write 5000\n100 read 5000\n20000 read 9000000\n40000 read 9000500\n"
+
+// The simulators that main starts are copies of main.
+fn with_tool(scene: fn()) {
+  scenarios.run(
+    main,
+    autostart: false,
+    files: [("sample", sample)],
+    other_programs: _ => main(),
+    scene,
+  )
+}
 
 test "the simulator answers each request before the next one comes" with scenarios {
   with_tool(() => {
@@ -21,5 +33,57 @@ test "the simulator stops at a bad request" with scenarios {
         stdout: "1 6 0\n",
         stderr: "mirror disk: line 2: the block is past the end of the disk\n",
       }
+  })
+}
+
+// The latencies were worked out by hand.
+test "a replay reports each request, and then the summary" with scenarios {
+  with_tool(() => {
+    result = run_command("replay sample")
+    expect result.exit_code == 0 and result.stderr == ""
+    expect result.stdout.starts_with("""
+      request  arrival_us  operation    block  half  latency_us  alt_half  alt_latency_us
+            1           0      write     5000  both        6006      both            6006
+            2         100       read     5000     b        8906         b            8906
+            3       20000       read  9000000     a       10006         a           10006
+            4       40000       read  9000500     a        5006         b           14006
+
+      3 reads, 1 write
+      """)
+
+    summary = run_command("replay - --summary", input: sample)
+    expect summary.stdout.starts_with("3 reads") and result.stdout.ends_with(summary.stdout)
+  })
+}
+
+test "a bad trace or command line is refused before anything is started" with scenarios {
+  with_tool(() => {
+    expect run_command("replay sample --cylinders 10") == CommandResult {
+      exit_code: 2,
+      stderr: "mirror: line 3: the block is past the end of the disk (see --cylinders)\n",
+    }
+
+    expect run_command("replay x")
+      == CommandResult { exit_code: 2, stderr: "mirror: \"x\": no such file or folder\n" }
+    expect run_command("replay sample --timeout 0s").exit_code == 2
+    expect Exec.calls.is_empty()
+  })
+}
+
+test "each policy gets a new pair of the user's simulators" with scenarios {
+  with_tool(() => {
+    Exec.register("mine", Script { steps: [:read_to_end] })
+    expect run_command("replay - --simulator mine --cylinders 7").exit_code == 0
+    expect Exec.calls.map(words => words.join(" ")) == ["a", "b", "a", "b"].map(
+      half => "mine --half {half} --cylinders 7 --blocks-per-cylinder 1000"
+    )
+  })
+}
+
+test "there's no report if a simulator fails" with scenarios {
+  with_tool(() => {
+    Exec.register("mine", Script { code: 3 })
+    expect run_command("replay sample --simulator mine")
+      == CommandResult { exit_code: 1, stderr: "mirror: half a exited with code 3\n" }
   })
 }
