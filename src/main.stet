@@ -2,6 +2,7 @@
 import cli
 import exec
 import io
+import logging
 import system
 import ./disk { Geometry }
 import ./policy { Policy }
@@ -26,6 +27,7 @@ type Subcommand =
 
 data ReplayOptions {
   summary: Bool,            // leave out the line for each request
+  log: Bool,                // write each routing decision to standard error, as JSON
   simulator: cli.Setting?,  // run this program for each half, in place of the built-in one
   timeout: Timeout = 1m,    // how long a simulator may take to answer, in real time
 }
@@ -69,7 +71,8 @@ fn run_policy(
 ) -> Run {
   var halves =
     Processes.start(options.timeout, half => simulator_command(options.simulator, geometry, half))
-  run = with Halves = edit halves { replay.run(accesses, geometry, policy) }
+  logger = logging.JsonLogger.new(min_level: if options.log { :debug } else { :info })
+  run = with Halves = edit halves, Log = logger { replay.run(accesses, geometry, policy) }
   halves.finish()
   run
 }

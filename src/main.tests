@@ -1,5 +1,6 @@
 // These tests run the real main on a simulated machine.
 import exec { Script, Scripts }
+import json
 import server/scenarios { CommandResult, becomes_true, run_command, start_command }
 
 const sample = "0 write 5000\n100 read 5000\n20000 read 9000000\n40000 read 9000500\n"
@@ -85,5 +86,27 @@ test "there's no report if a simulator fails" with scenarios {
     Exec.register("mine", Script { code: 3 })
     expect run_command("replay sample --simulator mine")
       == CommandResult { exit_code: 1, stderr: "mirror: half a exited with code 3\n" }
+  })
+}
+
+test "--log records each routing decision and its predicted cost" with scenarios {
+  with_tool(() => {
+    result = run_command("replay sample --log")
+    expect result.stdout == run_command("replay sample").stdout
+
+    records = result.stderr.lines().map(line => json.parse(line))
+    expect records.map(record => {
+      half = record.at("half").opt_text() else "none"
+      "{record.at("policy").text()} {record.at("request").int()} {half}"
+    })
+      == [
+        "predictive 2 none", "predictive 2 b", "predictive 3 a", "predictive 4 a",
+        "alternating 2 none", "alternating 2 b", "alternating 3 a", "alternating 4 b",
+      ]
+    expect records[0].at("msg").text() == "read held"
+    expect records[1].at("a_state").text() == "behind" and records[1].at("at_us").int() == 3_006
+    expect records[1].at("a_queue").int() == 1 and records[1].at("a_cost_us").int() == 9_195
+    expect records[3].at("cost_us").int() == 0 and records[3].at("a_head").int() == 9_000
+    expect records[7].at("cost_us").int() == 9_535
   })
 }

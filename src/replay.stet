@@ -2,6 +2,7 @@
 //
 // A simulator answers as fast as it can, which is usually before the simulated clock reaches the
 // moment that it reports. Such an answer is held back until then, so no policy can see the future.
+import logging
 import ./disk { Block, Cylinder, Geometry, Micros }
 import ./ledger { Outcome, Progress }
 import ./policy { Forecast, Policy, predicted_cost }
@@ -155,7 +156,12 @@ fn Replay.mirror_write(edit self, job: Job) {
 fn Replay.route_read(edit self, job: Job) {
   claim Halves.send.calls.size <= 1
 
-  if @policy.choose(@turn, @forecast(:a, job), @forecast(:b, job)) is some(half) {
+  on_a = @forecast(:a, job)
+  on_b = @forecast(:b, job)
+  choice = @policy.choose(@turn, on_a, on_b)
+  if Log.is_enabled(:debug) { log_decision(@policy, job, choice, on_a, on_b) }
+
+  if choice is some(half) {
     @send(half, job)
     @turn = half.other()
   } else {
@@ -173,6 +179,30 @@ fn Replay.forecast(self, half: Half, job: Job) -> Forecast {
     head,
     cost: predicted_cost(@geometry, backlog.jobs.size, head, job.cylinder),
   }
+}
+
+fn log_decision(policy: Policy, job: Job, choice: Half?, on_a: Forecast, on_b: Forecast) {
+  var fields: List<(LogLine, LogLine)> = [("policy", "{policy}")]
+  var numbers: List<(LogLine, Int)> = [
+    ("request", job.request.id),
+    ("at_us", job.request.sent),
+    ("block", job.request.block),
+    ("cylinder", job.cylinder),
+  ]
+
+  if choice is some(half) {
+    fields.push(("half", "{half}"))
+    numbers.push(("cost_us", if half is :a { on_a.cost } else { on_b.cost }))
+  }
+
+  for (half, forecast) in [(Half.a, on_a), (Half.b, on_b)] {
+    fields.push(("{half}_state", if forecast.is_up_to_date { "ready" } else { "behind" }))
+    numbers.push(("{half}_queue", forecast.queue_length))
+    numbers.push(("{half}_head", forecast.head))
+    numbers.push(("{half}_cost_us", forecast.cost))
+  }
+
+  logging.log(:debug, if choice is none { "read held" } else { "read routed" }, fields, numbers)
 }
 
 // Every request reaches a half through here, and no read reaches one that owes a write of its
