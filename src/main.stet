@@ -62,6 +62,19 @@ fn simulator_command(program: cli.Setting?, geometry: Geometry, half: Half) -> C
   }
 }
 
+// Unlike logging.JsonLogger, this leaves the program's later error messages as plain text.
+data JsonLines { min_level: logging.Level }
+
+JsonLines is Log {
+  fn is_enabled(self, level: logging.Level) -> Bool { Int(level) >= Int(@min_level) }
+
+  fn line(self, line: LogLine) { @record(logging.wrap_plain_line(line)) }
+
+  fn record(self, record: system.LogRecord) {
+    if logging.is_enabled(record, @min_level) { Log.line(record.json(Clock.now())) }
+  }
+}
+
 // Each run gets new simulators, so that neither policy starts with heads that the other placed.
 fn run_policy(
   accesses: [Access],
@@ -71,7 +84,7 @@ fn run_policy(
 ) -> Run {
   var halves =
     Processes.start(options.timeout, half => simulator_command(options.simulator, geometry, half))
-  logger = logging.JsonLogger.new(min_level: if options.log { :debug } else { :info })
+  logger = JsonLines { min_level: if options.log { :debug } else { :info } }
   run = with Halves = edit halves, Log = logger { replay.run(accesses, geometry, policy) }
   halves.finish()
   run
