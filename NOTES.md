@@ -18,3 +18,19 @@
 5. Of the halves that may serve a read, the balancer picks the one predicted to serve it soonest.
 6. The comparison is fair: both policies get the same trace, fresh disks and the same rule 1.
 7. If a simulator fails or talks nonsense, I get an error and no report.
+
+## Other rules
+- A request covers one block, and its latency runs from its arrival, so it includes any wait for a
+  write.
+- A half's queue length includes the request that it's serving.
+- The alternating policy gives a read to the half that didn't get the previous one, starting with a,
+  unless rule 1 forbids that. The predictive policy settles ties in the same way.
+- Within one microsecond, completions come first, then the reads that they release, and then
+  arrivals. Reads and arrivals keep the trace's order.
+- A waiting read holds up no other request.
+- The prediction uses the built-in disk's speeds, even with `--simulator`.
+- The built-in half b is half a turn ahead of half a, since real spindles aren't in step.
+- Percentiles are by nearest rank, and means are rounded to the microsecond.
+- A held read is logged twice: when it's held, and when it's routed. If standard error can't be
+  written, the log is lost and the run carries on.
+- The simulators, and whatever they started, end when the balancer does.
