@@ -4,14 +4,14 @@ import ./ledger { Outcome }
 import ./policy { Policy }
 import ./trace { Access }
 
+// A half takes each of the `times` in turn, over and over. It leaves its head on each of the
+// `heads` in the same way, where none means the cylinder that was requested.
+pub data Habits { times: List<Int>, heads: List<Int?> = [none] }
+
+pub data Expected { outcomes: List<Outcome?>, held_reads: Int }
+
 // `queue` holds positions in the trace, and `worked` is the time spent on the first of them.
-type Disk {
-  pace: List<Int>,
-  queue: List<Int> = [],
-  served: Int = 0,
-  worked: Int = 0,
-  head: Int = 0,
-}
+type Disk { habits: Habits, queue: List<Int> = [], served: Int = 0, worked: Int = 0, head: Int = 0 }
 
 type Model {
   trace: [Access],
@@ -20,11 +20,12 @@ type Model {
   outcomes: List<Outcome?>,
   last_reader: Int = 1,
   waiting: List<Int> = [],
+  ever_held: Set<Int> = Set(),
 }
 
-// The disks have 100 cylinders, and take the times in their paces over and over.
-pub fn outcomes(trace: [Access], policy: Policy, pace_a: [Int], pace_b: [Int]) -> List<Outcome?> {
-  disks: List<Disk> = [Disk { pace: pace_a }, Disk { pace: pace_b }]
+// The disks have 100 cylinders.
+pub fn run(trace: [Access], policy: Policy, a: Habits, b: Habits) -> Expected {
+  disks: List<Disk> = [Disk { habits: a }, Disk { habits: b }]
   var model = Model { trace, policy, disks, outcomes: trace.map(_ => none) }, now = 0
   while model.outcomes.has(none) {
     model.settle(now)
@@ -46,11 +47,11 @@ pub fn outcomes(trace: [Access], policy: Policy, pace_a: [Int], pace_b: [Int]) -
     now += 1
   }
 
-  model.outcomes
+  Expected { outcomes: model.outcomes, held_reads: model.ever_held.size }
 }
 
 fn Disk.is_finishing(self) -> Bool {
-  not @queue.is_empty() and @worked == @pace[@served % @pace.size]
+  not @queue.is_empty() and @worked == @habits.times[@served % @habits.times.size]
 }
 
 fn Model.settle(edit self, now: Int) {
@@ -66,9 +67,9 @@ fn Model.settle(edit self, now: Int) {
 fn Model.finish(edit self, side: Int, now: Int) {
   edit disk = @disks[side]
   index = disk.queue.remove(0)
+  disk.head = disk.habits.heads[disk.served % disk.habits.heads.size] else @trace[index].cylinder
   disk.served += 1
   disk.worked = 0
-  disk.head = @trace[index].cylinder
   if @trace[index].operation is :read {
     @outcomes[index] = Outcome { served_by: :one(if side == 0 { :a } else { :b }), done: now }
   } else if not @disks[1 - side].queue.has(index) {
@@ -86,6 +87,7 @@ fn Model.route(edit self, index: Int) {
 
   side = allowed.min_by(side => if @policy is :predictive { @cost(side, index) } else { 0 }) else {
     @waiting.push(index)
+    @ever_held.add(index)
     return
   }
 

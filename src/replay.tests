@@ -1,17 +1,18 @@
 import ./ledger { ServedBy }
-import ./model
+import ./model { Habits }
 import ./protocol { Operation }
 
 // Ten blocks to a cylinder.
 const geometry = Geometry { cylinders: 100, blocks_per_cylinder: 10 }
 
-// A half takes the times in `pace` for its requests, over and over.
-type FakeHalf { pace: List<Int>, served: Int = 0, inbox: Deque<Request> = Deque() }
+type FakeHalf { habits: Habits, served: Int = 0, inbox: Deque<Request> = Deque() }
 type FakeHalves { a: FakeHalf, b: FakeHalf }
 
-fn halves(pace_a: [Int], pace_b: [Int]) -> FakeHalves {
-  FakeHalves { a: FakeHalf { pace: pace_a }, b: FakeHalf { pace: pace_b } }
+fn halves(a: Habits, b: Habits) -> FakeHalves {
+  FakeHalves { a: FakeHalf { habits: a }, b: FakeHalf { habits: b } }
 }
+
+fn steady(took: Int) -> Habits { Habits { times: [took] } }
 
 FakeHalves is Halves {
   fn send(edit self, half: Half, request: Request) {
@@ -22,13 +23,15 @@ FakeHalves is Halves {
   fn receive(edit self, half: Half) -> Halves.receive {
     edit fake = if half is :a { @a } else { @b }
     request = fake.inbox.pop_front() else panic("a real half would never answer")
-    took = fake.pace[fake.served % fake.pace.size]
+    Habits { times, heads } = fake.habits
+    took = times[fake.served % times.size]
+    head = heads[fake.served % heads.size] else (request.block / 10)
     fake.served += 1
-    :completed(Completion { id: request.id, took, head: request.block / 10 })
+    :completed(Completion { id: request.id, took, head })
   }
 }
 
-with Halves = halves([100], [300])
+with Halves = halves(steady(100), steady(300))
 
 fn access(arrival: Micros, operation: Operation, block: Block) -> Access {
   Access { arrival, operation, block, cylinder: block / 10 }
@@ -50,7 +53,7 @@ test "a read waits for a write, and goes to the half that completes it first" {
 }
 
 test "a read that arrives as one half completes the write doesn't wait"
-    with Halves = halves([300], [100]) {
+    with Halves = halves(steady(300), steady(100)) {
   expect run([access(0, :write, 5), access(100, :read, 5)], geometry, each(Policy.all))
     == Run { outcomes: [outcome(:both, 300), outcome(:one(:b), 200)], held_reads: 0 }
 }
@@ -71,6 +74,15 @@ test "only the predictive policy keeps each head in its own region" {
   (policy, expected) = each((Policy.predictive, "abba"), (Policy.alternating, "abab"))
   _ = run(spaced, geometry, policy)
   expect Halves.send.calls.map(call => call.args.half.name).join("") == expected
+}
+
+test "an idle half is judged by where it said that its head was"
+    with Halves = halves(Habits { times: [100], heads: [99] }, steady(100)) {
+  // Half a serves cylinder 0 and then parks on 99, so it's the nearer to 99 and the farther from 0.
+  (block, expected) = each((990, Half.a), (0, Half.b))
+  accesses = [access(0, :write, 1), access(1_000, :read, 0), access(2_000, :read, block)]
+  expect run(accesses, geometry, :predictive).outcomes[1..]
+    == [outcome(:one(:b), 1_100), outcome(:one(expected), 2_100)]
 }
 
 table Nonsense | completion: Completion                               | reason: Str {
@@ -100,13 +112,22 @@ table Spot     | block: Block {
 }
 
 type Tick = Int where 0 <= it <= 6
-type Pace = List<Tick> where it.size > 0
 data Step { gap: Tick, operation: Operation, spot: Spot }
 
 // Searching the recorded calls is slow, so the tests that do it take short traces.
 type FewSteps = List<Step> where it.size <= 24
 
-fn times(pace: Pace) -> List<Int> { pace.map(tick => Int(tick)) }
+// How a half serves one request. It may leave its head anywhere, and not only where it was sent.
+data Service { took: Tick, strays_to: Head? }
+type Head = Int where 0 <= it < 100
+type Pace = List<Service> where it.size > 0
+
+fn habits(pace: Pace) -> Habits {
+  Habits {
+    times: pace.map(service => Int(service.took)),
+    heads: pace.map(service => service.strays_to.map(head => Int(head))),
+  }
+}
 
 fn trace_of(steps: [Step]) -> List<Access> {
   var accesses = List<Access>(), now = 0
@@ -137,7 +158,7 @@ test "a half has completed a block's writes before a read of it reaches that hal
   pace_a: Pace,
   pace_b: Pace,
 ) {
-  with Halves = halves(times(pace_a), times(pace_b)) {
+  with Halves = halves(habits(pace_a), habits(pace_b)) {
     _ = run(trace_of(steps), geometry, policy)
     expect before Halves.send(half, request) {
       request.operation is :write or Halves.send.calls.all(call => {
@@ -156,7 +177,7 @@ test "a read is served once, and a write ends with the slower half" (
   pace_a: Pace,
   pace_b: Pace,
 ) {
-  with Halves = halves(times(pace_a), times(pace_b)) {
+  with Halves = halves(habits(pace_a), habits(pace_b)) {
     outcomes = run(trace_of(steps), geometry, policy).outcomes
     expect outcomes.size == steps.size
     for index, step in steps {
@@ -180,8 +201,10 @@ test "a replay matches the slow model" (
   pace_b: Pace,
 ) {
   accesses = trace_of(steps)
-  with Halves = halves(times(pace_a), times(pace_b)) {
-    expect run(accesses, geometry, policy).outcomes.map(found => some(found))
-      == model.outcomes(accesses, policy, times(pace_a), times(pace_b))
+  with Halves = halves(habits(pace_a), habits(pace_b)) {
+    found = run(accesses, geometry, policy)
+    expected = model.run(accesses, policy, habits(pace_a), habits(pace_b))
+    expect found.outcomes.map(outcome => some(outcome)) == expected.outcomes
+    expect found.held_reads == expected.held_reads
   }
 }
