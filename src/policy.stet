@@ -14,6 +14,9 @@ pub fn predicted_cost(
   head: Cylinder,
   target: Cylinder,
 ) -> Micros {
+  // A half that has anything to do first never looks free.
+  claim (result == 0) == (queue_length == 0 and head == target)
+
   queue_length * geometry.typical_request_micros() + geometry.seek_micros(head, target)
 }
 
@@ -42,6 +45,8 @@ pub fn Policy.choose(self, turn: Half, a: Forecast, b: Forecast) -> Half? {
       :alternating => result == turn
     }
   }
+
+  claim if a.is_up_to_date and b.is_up_to_date and a.cost == b.cost { result == turn }
 
   match (a.is_up_to_date, b.is_up_to_date) {
     (false, false) => none

@@ -14,14 +14,14 @@ pub type Queue {
   // Saves searching the jobs, of which an overloaded half has very many.
   write_counts: Map<Block, Int> = Map(),
   // Where the half last said that its head was.
-  reported_head: Cylinder = 0,
+  pub readonly reported_head: Cylinder = 0,
 }
   claim every block: Block {
     (@write_counts.get(block) else 0) == @jobs.items().count(job => job.writes(block))
   }
 
 pub fn Queue.new() -> Queue {
-  claim result.jobs.size == 0
+  claim result.jobs.size == 0 and result.reported_head == 0
 
   Queue {}
 }
@@ -38,10 +38,16 @@ pub fn Queue.is_up_to_date(self, block: Block) -> Bool {
 }
 
 // Where the head will be when the half gets to a request that's sent now.
-pub fn Queue.predicted_head(self) -> Cylinder { @jobs.last()?.cylinder else @reported_head }
+pub fn Queue.predicted_head(self) -> Cylinder {
+  claim result
+    == if @jobs.size == 0 { @reported_head } else { @jobs.items()[@jobs.size - 1].cylinder }
+
+  @jobs.last()?.cylinder else @reported_head
+}
 
 pub fn Queue.add(edit self, job: Job) {
   claim @jobs.items() == old @jobs.items() + [job]
+  claim @reported_head == old @reported_head
 
   if job.request.operation is :write { @write_counts.get_or_insert(job.request.block, 0) += 1 }
   @jobs.push_back(job)
@@ -51,6 +57,7 @@ pub fn Queue.add(edit self, job: Job) {
 pub fn Queue.complete_first(edit self, head: Cylinder) -> Job {
   require not @jobs.is_empty()
   claim [result] + @jobs.items() == old @jobs.items()
+  claim @reported_head == head
 
   job = @jobs.pop_front() else panic("the queue has a job")
   @reported_head = head

@@ -156,6 +156,15 @@ fn Replay.mirror_write(edit self, job: Job) {
 fn Replay.route_read(edit self, job: Job) {
   claim Halves.send.calls.size <= 1
 
+  // It waits only if both halves owe a write of its block.
+  claim (Halves.send never called) == (old self).must_wait(job.request.block)
+  claim before Halves.send(half, request) {
+    request == job.request and (old self).is_best_half(half, job)
+  }
+
+  claim every Halves.send(half, _) returned _ { @turn != half }
+  claim if Halves.send never called { @turn == old @turn }
+
   on_a = @forecast(:a, job)
   on_b = @forecast(:b, job)
   choice = @policy.choose(@turn, on_a, on_b)
@@ -170,7 +179,31 @@ fn Replay.route_read(edit self, job: Job) {
   }
 }
 
+spec fn Replay.must_wait(self, block: Block) -> Bool {
+  @a.queue.owes_write(block) and @b.queue.owes_write(block)
+}
+
+// Whether the policy should give this read to this half, going by the queues and not the forecasts.
+spec fn Replay.is_best_half(self, half: Half, job: Job) -> Bool {
+  if @side(half).queue.owes_write(job.request.block) { return false }
+  if @side(half.other()).queue.owes_write(job.request.block) { return true }
+  ours = @cost_on(half, job)
+  theirs = @cost_on(half.other(), job)
+  if @policy == :alternating or ours == theirs { half == @turn } else { ours < theirs }
+}
+
+spec fn Replay.cost_on(self, half: Half, job: Job) -> Int {
+  backlog = @side(half).queue
+  backlog.jobs.size * @geometry.typical_request_micros()
+    + @geometry.seek_micros(backlog.predicted_head(), job.cylinder)
+}
+
 fn Replay.forecast(self, half: Half, job: Job) -> Forecast {
+  claim result.is_up_to_date == not @side(half).queue.owes_write(job.request.block)
+  claim result.queue_length == @side(half).queue.jobs.size
+  claim result.head == @side(half).queue.predicted_head()
+  claim result.cost == @cost_on(half, job)
+
   backlog = @side(half).queue
   head = backlog.predicted_head()
   Forecast {
