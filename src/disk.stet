@@ -25,6 +25,11 @@ pub fn Geometry.blocks(self) -> Int { @cylinders * @blocks_per_cylinder }
 
 // Returns none for a block past the end of the disk.
 pub fn Geometry.cylinder_of(self, block: Block) -> Cylinder? {
+  claim (result is none) == (block >= @cylinders * @blocks_per_cylinder)
+  claim if result is some(found) {
+    found * @blocks_per_cylinder <= block < (found + 1) * @blocks_per_cylinder
+  }
+
   cylinder = block / @blocks_per_cylinder
   if cylinder < @cylinders { cylinder } else { none }
 }

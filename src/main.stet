@@ -47,6 +47,8 @@ const run_failed: u8 = 1
 const bad_input: u8 = 2
 
 fn read_trace(file: cli.FileOrDash, geometry: Geometry) -> List<Access> {
+  claim if succeeds { trace.is_valid(result, geometry) }
+
   var so_far = Trace.new(geometry)
   io.reader_or_stdin(file.path()).each_line(line => so_far.add_line(line))
   so_far.accesses
@@ -82,6 +84,8 @@ fn run_policy(
   policy: Policy,
   options: ReplayOptions,
 ) -> Run {
+  proved require trace.is_valid(accesses, geometry)
+
   var halves =
     Processes.start(options.timeout, half => simulator_command(options.simulator, geometry, half))
   logger = JsonLines { min_level: if options.log { :debug } else { :info } }

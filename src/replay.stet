@@ -42,8 +42,8 @@ type Replay {
   held_reads: Int = 0,
 }
 
-// The accesses have to be in order of arrival.
 pub fn run(accesses: [Access], geometry: Geometry, policy: Policy) -> Run {
+  proved require trace.is_valid(accesses, geometry)
   claim never uses Halves.send except [Replay.send]
 
   var replay = Replay { accesses, geometry, policy }

@@ -16,12 +16,26 @@ pub table Problem | message: LogLine {
 
 pub data BadLine { line_number: Int, problem: Problem }
 
-// A trace as far as it has been read, in order of arrival.
-pub type Trace { geometry: Geometry, pub readonly accesses: List<Access> = [], lines_read: Int = 0 }
+// Whether the accesses are in order of arrival, and each names the cylinder that has its block.
+pub spec fn is_valid(accesses: [Access], geometry: Geometry) -> Bool {
+  (every later in 1..accesses.size { accesses[later - 1].arrival <= accesses[later].arrival })
+    and (every access in accesses { geometry.cylinder_of(access.block) == access.cylinder })
+}
+
+// A trace as far as it has been read.
+pub type Trace {
+  pub readonly geometry: Geometry,
+  pub readonly accesses: List<Access> = [],
+  lines_read: Int = 0,
+}
+  claim is_valid(@accesses, @geometry)
 
 pub fn Trace.new(geometry: Geometry) -> Trace { Trace { geometry } }
 
 pub fn Trace.add_line(edit self, line: [u8]) {
+  // A line adds at most one request, and leaves the earlier ones alone.
+  claim (old @accesses).is_prefix_of(@accesses) and @accesses.size <= old @accesses.size + 1
+
   @lines_read += 1
   (content, _comment) = line.cut('#')
   if content.trim().is_empty() { return }
