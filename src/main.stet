@@ -7,8 +7,8 @@ import system
 import ./disk { Geometry }
 import ./policy { Policy }
 import ./processes { Processes }
-import ./protocol { Half }
-import ./replay { HalfFailed, Halves, Run }
+import ./protocol { Half, HalfFailed, Halves }
+import ./replay { Run }
 import ./report { Comparison }
 import ./simulator { Simulator }
 import ./trace { Access, Trace }

@@ -4,8 +4,7 @@ import exec
 import streams
 import system
 import tasks
-import ./protocol { Completion, Half, Request }
-import ./replay { HalfFailed, Halves }
+import ./protocol { Completion, Half, HalfFailed, Halves, Request }
 
 // A completion is three numbers, so a line of this length isn't one.
 const max_line_bytes = 4_096

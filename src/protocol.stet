@@ -1,4 +1,4 @@
-// The lines that the balancer and a simulator exchange.
+// What the balancer and a simulator say to each other, and the lines that carry it.
 import ./disk { Block, Cylinder, Micros }
 
 pub type Half = a | b
@@ -15,6 +15,15 @@ pub data Request { id: Int, sent: Micros, operation: Operation, block: Block }
 
 // `took` leaves out the time that the request spent in the queue.
 pub data Completion { id: Int, took: Micros, head: Cylinder }
+
+// The two simulators. Each answers its requests in the order that they were sent.
+pub port Halves {
+  send(half: Half, request: Request)
+  receive(half: Half) within forever -> completed(Completion) | failed(Text)
+}
+
+// `reason` continues a sentence that begins with the half's name.
+pub data HalfFailed { half: Half, reason: Text }
 
 pub fn Request.line(self) -> Text { "{@id} {@sent} {@operation.name} {@block}\n" }
 

@@ -1,38 +1,22 @@
 // Replays a trace under one policy, in simulated time.
-//
-// A simulator answers as fast as it can, which is usually before the simulated clock reaches the
-// moment that it reports. Such an answer is held back until then, so no policy can see the future.
 import logging
-import ./disk { Block, Cylinder, Geometry, Micros }
+import ./disk { Block, Geometry, Micros }
 import ./ledger { Outcome, Progress }
 import ./policy { Forecast, Policy, predicted_cost }
-import ./protocol { Completion, Half, Request }
-import ./queue { Job, Queue }
+import ./protocol { Half, Halves, Request }
+import ./queue { Job }
+import ./side { Side }
 import ./trace { Access }
-
-// The two simulators. Each answers its requests in the order that they were sent.
-pub port Halves {
-  send(half: Half, request: Request)
-  receive(half: Half) within forever -> completed(Completion) | failed(Text)
-}
-
-// `reason` continues a sentence that begins with the half's name.
-pub data HalfFailed { half: Half, reason: Text }
 
 // `outcomes` is in the trace's order. `held_reads` counts the reads that had to wait for a write.
 pub data Run { outcomes: List<Outcome>, held_reads: Int }
-
-// When a half will complete the job that it's serving, and where its head will be.
-data Finish { at: Micros, head: Cylinder }
-
-type Side { queue: Queue = Queue.new(), free_since: Micros = 0, next_finish: Finish? = none }
 
 type Replay {
   accesses: [Access],
   geometry: Geometry,
   policy: Policy,
-  a: Side = Side {},
-  b: Side = Side {},
+  a: Side = Side.new(),
+  b: Side = Side.new(),
   now: Micros = 0,
   turn: Half = :a,
   // One entry for each access that has arrived.
@@ -44,7 +28,7 @@ type Replay {
 
 pub fn run(accesses: [Access], geometry: Geometry, policy: Policy) -> Run {
   proved require trace.is_valid(accesses, geometry)
-  claim never uses Halves.send except [Replay.send]
+  claim never uses Halves.send except [Side.send]
 
   var replay = Replay { accesses, geometry, policy }
   for access in accesses {
@@ -85,39 +69,9 @@ fn Replay.next_completion_time(edit self) -> Micros? {
   Half.all.filter_map(half => @side(half).next_finish?.at).min()
 }
 
-// Waits for the simulator's answer about the job that it's serving, unless that's known already.
-fn Side.learn_finish(edit self, half: Half, geometry: Geometry) {
-  if @next_finish is not none { return }
-  request = @queue.jobs.first()?.request else return
-
-  Completion { id, took, head } = match Halves.receive(half) {
-    :completed(completion) => completion
-    :failed(reason) => fail HalfFailed { half, reason }
-    :timed_out | :canceled | :malformed => fail HalfFailed { half, reason: "didn't answer" }
-  }
-
-  if id != request.id {
-    fail HalfFailed { half, reason: "completed request {id} when {request.id} was next" }
-  }
-
-  if head >= geometry.cylinders {
-    fail HalfFailed { half, reason: "left its head on cylinder {head}, which doesn't exist" }
-  }
-
-  at = max(request.sent, @free_since).checked_add(took)
-    else fail HalfFailed { half, reason: "completed request {id} after the clock's last moment" }
-  @next_finish = Finish { at, head }
-}
-
 // Returns the request that the half completes at this moment, if there is one.
 fn Replay.complete_if_due(edit self, half: Half) -> Request? {
-  edit side = @side(half)
-  finish = try side.next_finish
-  if finish.at != @now { return none }
-
-  request = side.queue.complete_first(finish.head).request
-  side.free_since = @now
-  side.next_finish = none
+  request = try @side(half).complete_if_due(@now)
   @ledger[request.id - 1].complete(half, @now)
   request
 }
@@ -149,8 +103,8 @@ fn Replay.mirror_write(edit self, job: Job) {
   proved require job.request.operation == :write
   claim Halves.send(:a, job.request) called and Halves.send(:b, job.request) called
 
-  @send(:a, job)
-  @send(:b, job)
+  @a.send(:a, job)
+  @b.send(:b, job)
 }
 
 fn Replay.route_read(edit self, job: Job) {
@@ -171,7 +125,7 @@ fn Replay.route_read(edit self, job: Job) {
   if Log.is_enabled(:debug) { log_decision(@policy, job, choice, on_a, on_b) }
 
   if choice is some(half) {
-    @send(half, job)
+    @side(half).send(half, job)
     @turn = half.other()
   } else {
     @waiting.get_or_insert(job.request.block, []).push(job.request.id - 1)
@@ -236,16 +190,4 @@ fn log_decision(policy: Policy, job: Job, choice: Half?, on_a: Forecast, on_b: F
   }
 
   logging.log(:debug, if choice is none { "read held" } else { "read routed" }, fields, numbers)
-}
-
-// Every request reaches a half through here, and no read reaches one that owes a write of its
-// block.
-fn Replay.send(edit self, half: Half, job: Job) {
-  proved require job.request.operation == :write
-    or not @side(half).queue.owes_write(job.request.block)
-  claim before Halves.send(to, request) { to == half and request == job.request }
-  claim @side(half).queue.jobs.items() == old @side(half).queue.jobs.items() + [job]
-
-  @side(half).queue.add(job)
-  Halves.send(half, job.request)
 }

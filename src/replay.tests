@@ -1,6 +1,6 @@
 import ./ledger { ServedBy }
 import ./model { Habits }
-import ./protocol { Operation }
+import ./protocol { Completion, HalfFailed, Operation }
 
 // Ten blocks to a cylinder.
 const geometry = Geometry { cylinders: 100, blocks_per_cylinder: 10 }
