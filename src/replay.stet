@@ -1,6 +1,7 @@
 // Replays a trace under one policy, in simulated time.
 import logging
 import ./disk { Block, Geometry, Micros }
+import ./history { recorded }
 import ./ledger { Outcome, Progress }
 import ./policy { Forecast, Policy, predicted_cost }
 import ./protocol { Half, Halves, Request }
@@ -25,13 +26,26 @@ type Replay {
   waiting: Map<Block, List<Size>> = Map(),
   held_reads: Int = 0,
 }
+  claim @a.is_in_step(@now) and @b.is_in_step(@now)
+
+// Whether the histories have grown by just the calls that were really made.
+spec fn Replay.has_recorded_calls(self, start: Replay) -> Bool {
+  @a.history == start.a.history.then(recorded(:a))
+    and @b.history == start.b.history.then(recorded(:b))
+}
 
 pub fn run(accesses: [Access], geometry: Geometry, policy: Policy) -> Run {
   proved require trace.is_valid(accesses, geometry)
   claim never uses Halves.send except [Side.send]
+  claim if succeeds {
+    recorded(:a).has_no_stale_read() and recorded(:b).has_no_stale_read()
+  }
 
   var replay = Replay { accesses, geometry, policy }
-  for access in accesses {
+  for index, access in accesses {
+    invariant replay.a.history == recorded(:a) and replay.b.history == recorded(:b)
+    invariant replay.now == if index == 0 { 0 } else { accesses[index - 1].arrival }
+
     replay.advance(until: access.arrival)
     replay.admit_next()
   }
@@ -46,7 +60,15 @@ fn Replay.side(self, half: Half) -> edit Side {
 
 // Handles every completion up to and including `until`, and moves the clock there.
 fn Replay.advance(edit self, until: Micros) {
+  proved require @now <= until
+  claim if succeeds { @has_recorded_calls(old self) and @now == until }
+
+  // Whatever is still queued completes later.
+  claim if succeeds { @a.is_done_until(until) and @b.is_done_until(until) }
+
   while @next_completion_time() is some(time) and time <= until {
+    invariant @has_recorded_calls(old self) and @now <= until
+
     @now = time
 
     // If both halves finish together, a waiting read may choose between them.
@@ -57,7 +79,11 @@ fn Replay.advance(edit self, until: Micros) {
       }
     }
 
-    for block in written { @release_reads(block) }
+    for block in written {
+      invariant @has_recorded_calls(old self)
+
+      @release_reads(block)
+    }
   }
 
   @now = until
@@ -65,6 +91,15 @@ fn Replay.advance(edit self, until: Micros) {
 
 // Returns none if both halves are idle.
 fn Replay.next_completion_time(edit self) -> Micros? {
+  claim if succeeds { @has_recorded_calls(old self) }
+  claim if succeeds {
+    if result is some(time) {
+      @now <= time and @a.is_done_until(time - 1) and @b.is_done_until(time - 1)
+    } else {
+      @a.queue.jobs.size == 0 and @b.queue.jobs.size == 0
+    }
+  }
+
   for half in Half.all { @side(half).learn_finish(half, @geometry) }
   Half.all.filter_map(half => @side(half).next_finish?.at).min()
 }
@@ -79,13 +114,21 @@ fn Replay.complete_if_due(edit self, half: Half) -> Request? {
 // Routes the reads that were waiting for this block, in the trace's order, if a half may serve
 // them.
 fn Replay.release_reads(edit self, block: Block) {
+  claim @has_recorded_calls(old self)
+
   if not @a.queue.is_up_to_date(block) and not @b.queue.is_up_to_date(block) { return }
   reads = @waiting.swap_remove(block) else return
-  for index in reads { @route_read(@job(index)) }
+  for index in reads {
+    invariant @has_recorded_calls(old self)
+
+    @route_read(@job(index))
+  }
 }
 
 // Takes in the next access of the trace, which arrives at this moment.
 fn Replay.admit_next(edit self) {
+  claim @has_recorded_calls(old self)
+
   job = @job(@ledger.size)
   @ledger.push(Progress.new(job.request.operation))
   match job.request.operation {
@@ -100,7 +143,8 @@ fn Replay.job(self, index: Size) -> Job {
 }
 
 fn Replay.mirror_write(edit self, job: Job) {
-  proved require job.request.operation == :write
+  proved require job.request.operation == :write and job.request.sent == @now
+  claim @has_recorded_calls(old self)
   claim Halves.send(:a, job.request) called and Halves.send(:b, job.request) called
 
   @a.send(:a, job)
@@ -108,6 +152,8 @@ fn Replay.mirror_write(edit self, job: Job) {
 }
 
 fn Replay.route_read(edit self, job: Job) {
+  proved require job.request.sent == @now
+  claim @has_recorded_calls(old self)
   claim Halves.send.calls.size <= 1
 
   // It waits only if both halves owe a write of its block.
@@ -116,7 +162,10 @@ fn Replay.route_read(edit self, job: Job) {
     request == job.request and (old self).is_best_half(half, job)
   }
 
-  claim every Halves.send(half, _) returned _ { @turn != half }
+  claim every half: Half {
+    if (old self).is_best_half(half, job) { @turn == half.other() }
+  }
+
   claim if Halves.send never called { @turn == old @turn }
 
   on_a = @forecast(:a, job)

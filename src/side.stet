@@ -3,6 +3,7 @@
 // A simulator answers as fast as it can, which is usually before the simulated clock reaches the
 // moment that it reports. Such an answer is held back until then, so no policy can see the future.
 import ./disk { Cylinder, Geometry, Micros }
+import ./history { History, recorded, the_past_is_fixed }
 import ./protocol { Completion, Half, HalfFailed, Halves, Request }
 import ./queue { Job, Queue }
 
@@ -13,6 +14,46 @@ pub type Side {
   pub readonly queue: Queue = Queue.new(),
   pub readonly free_since: Micros = 0,
   pub readonly next_finish: Finish? = none,
+  pub readonly history: ProofOnly<History> = proof_only(History { requests: [], completions: [] }),
+}
+  // The queue holds the requests that were sent, in order, apart from the first few.
+  claim 0 <= @served() <= @history.completions.size <= @history.requests.size
+  claim every place in 0..@queue.jobs.size {
+    @queue.jobs.items()[place].request == @history.requests[@served() + place]
+  }
+
+  // Each of those few has had its own completion, and so may the one that's being served.
+  claim @history.completions.size == @served() + if @next_finish is none { 0 } else { 1 }
+  claim every position, completion in @history.completions {
+    completion.id == @history.requests[position].id
+  }
+
+  // The times and the heads are the ones that the half reported.
+  claim @free_since == @history.finish_time(@served() - 1)
+  claim every position in 0..@served() { @history.finish_time(position) <= @free_since }
+  claim @queue.reported_head
+    == if @served() == 0 { 0 } else { @history.completions[@served() - 1].head }
+  claim if @next_finish is some(finish) {
+    finish.at == @history.finish_time(@served())
+      and finish.head == @history.completions[@served()].head
+  }
+
+  claim @history.has_no_stale_read()
+
+// How many requests have left the queue.
+pub spec fn Side.served(self) -> Int { @history.requests.size - @queue.jobs.size }
+
+// Whether a clock that shows `now` has reached every completion that was handled, and passed none
+// that wasn't.
+pub spec fn Side.is_in_step(self, now: Int) -> Bool {
+  if now < @free_since { return false }
+  if @next_finish is some(finish) { return now <= finish.at }
+  @queue.jobs.size == 0 or now <= max(@history.requests[@served()].sent, @free_since)
+}
+
+// Whether all that's left in the queue is known to complete after this moment.
+pub spec fn Side.is_done_until(self, moment: Int) -> Bool {
+  if @next_finish is some(finish) { moment < finish.at } else { @queue.jobs.size == 0 }
 }
 
 pub fn Side.new() -> Side { Side {} }
@@ -21,15 +62,35 @@ pub fn Side.new() -> Side { Side {} }
 // block.
 pub fn Side.send(edit self, half: Half, job: Job) {
   proved require job.request.operation == :write or not @queue.owes_write(job.request.block)
+  proved require job.request.sent >= @free_since
   claim before Halves.send(to, request) { to == half and request == job.request }
   claim @queue.jobs.items() == old @queue.jobs.items() + [job]
+  claim Halves.send(half, job.request) called and Halves.send.calls.size == 1
+  claim @history == (old @history).then(recorded(half)) and recorded(half.other()).is_empty()
+  claim @history.requests == old @history.requests + [job.request]
+  claim @history.completions == old @history.completions
 
   @queue.add(job)
+  @history = proof_only(History { ..@history, requests: @history.requests + [job.request] })
+  proof the_past_is_fixed(old @history, @history, @history.completions.size)
   Halves.send(half, job.request)
 }
 
 // Waits for the simulator's answer about the job that it's serving, unless that's known already.
 pub fn Side.learn_finish(edit self, half: Half, geometry: Geometry) {
+  claim if succeeds {
+    @history == (old @history).then(recorded(half)) and recorded(half.other()).is_empty()
+  }
+
+  claim @history.requests == old @history.requests
+  claim (old @history.completions).is_prefix_of(@history.completions)
+  claim every now: Int {
+    if (old self).is_in_step(now) { @is_in_step(now) }
+  }
+
+  claim if succeeds { (@next_finish is none) == (@queue.jobs.size == 0) }
+  claim identical(@queue, old @queue)
+
   if @next_finish is not none { return }
   request = @queue.jobs.first()?.request else return
 
@@ -50,10 +111,25 @@ pub fn Side.learn_finish(edit self, half: Half, geometry: Geometry) {
   at = max(request.sent, @free_since).checked_add(took)
     else fail HalfFailed { half, reason: "completed request {id} after the clock's last moment" }
   @next_finish = Finish { at, head }
+  @history = proof_only(
+    History { ..@history, completions: @history.completions + [Completion { id, took, head }] }
+  )
+  proof the_past_is_fixed(old @history, @history, old @history.completions.size)
 }
 
 // Returns the request that the half completes at this moment, if there is one.
 pub fn Side.complete_if_due(edit self, now: Micros) -> Request? {
+  // A request leaves the queue exactly when the clock shows the time that its half reported.
+  claim (result is not none)
+    == (old @served() < @history.completions.size and @history.finish_time(old @served()) == now)
+  claim if result is some(request) {
+    request == @history.requests[old @served()] and @served() == old @served() + 1
+  } else {
+    identical(self, old self)
+  }
+
+  claim @history == old @history
+
   finish = try @next_finish
   if finish.at != now { return none }
 

@@ -1,0 +1,53 @@
+// What passed between the balancer and one half. Only claims use this, and it's never built.
+import ./protocol { Completion, Half, Halves, Request }
+
+// Both lists are in order, so a request and its completion have the same position.
+pub spec data History { requests: List<Request>, completions: List<Completion> }
+
+// What the function that's making the claim has sent to this half, and heard from it.
+pub spec fn recorded(half: Half) -> History {
+  History {
+    requests: Halves.send.calls
+      .filter(call => call.args.half == half)
+      .map(call => call.args.request),
+    completions: Halves.receive.calls.filter(call => call.args.half == half).flat_map(call => {
+      if call.result is some(:completed(completion)) { [completion] } else { [] }
+    }),
+  }
+}
+
+pub spec fn History.is_empty(self) -> Bool { @requests.size == 0 and @completions.size == 0 }
+
+pub spec fn History.then(self, later: History) -> History {
+  History { requests: @requests + later.requests, completions: @completions + later.completions }
+}
+
+// When the half completed the request at this position, by its own account. It starts on a request
+// once that has been sent and the previous one is complete.
+pub spec fn History.finish_time(self, position: Int) -> Int {
+  decreases max(position + 1, 0)
+
+  if not (0 <= position < min(@requests.size, @completions.size)) { return 0 }
+  max(@requests[position].sent, @finish_time(position - 1)) + @completions[position].took
+}
+
+// Each read was sent only once the half had completed every write of that block that it had had.
+pub spec fn History.has_no_stale_read(self) -> Bool {
+  every later, read in @requests {
+    every earlier in 0..later {
+      write = @requests[earlier]
+      if read.operation == :read and write.operation == :write and write.block == read.block {
+        earlier < @completions.size and @finish_time(earlier) <= read.sent
+      }
+    }
+  }
+}
+
+pub proof fn the_past_is_fixed(before: History, after: History, count: Int) {
+  require before.requests.is_prefix_of(after.requests)
+  require before.completions.is_prefix_of(after.completions)
+  require 0 <= count <= min(before.requests.size, before.completions.size)
+  claim every position in 0..count { after.finish_time(position) == before.finish_time(position) }
+
+  if count > 0 { the_past_is_fixed(before, after, count - 1) }
+}
