@@ -1,5 +1,6 @@
 // What passed between the balancer and one half. Only claims use this, and it's never built.
 import ./protocol { Completion, Half, Halves, Request }
+import ./trace { Access }
 
 // Both lists are in order, so a request and its completion have the same position.
 pub spec data History { requests: List<Request>, completions: List<Completion> }
@@ -20,6 +21,23 @@ pub spec fn History.is_empty(self) -> Bool { @requests.size == 0 and @completion
 
 pub spec fn History.then(self, later: History) -> History {
   History { requests: @requests + later.requests, completions: @completions + later.completions }
+}
+
+pub spec fn History.times_sent(self, id: Int) -> Int {
+  @requests.count(request => request.id == id)
+}
+
+// Whether this is the trace's request with that id. A write is sent as it arrives, and a read no
+// sooner.
+pub spec fn is_from(accesses: [Access], request: Request) -> Bool {
+  access = accesses.get(request.id - 1) else return false
+  request.operation == access.operation
+    and request.block == access.block
+    and if access.operation == :write {
+      request.sent == access.arrival
+    } else {
+      request.sent >= access.arrival
+    }
 }
 
 // When the half completed the request at this position, by its own account. It starts on a request

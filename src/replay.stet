@@ -1,7 +1,9 @@
 // Replays a trace under one policy, in simulated time.
+part replay_state
+
 import logging
 import ./disk { Block, Geometry, Micros }
-import ./history { recorded }
+import ./history { is_from, recorded }
 import ./ledger { Outcome, Progress }
 import ./policy { Forecast, Policy, predicted_cost }
 import ./protocol { Half, Halves, Request }
@@ -27,12 +29,23 @@ type Replay {
   held_reads: Int = 0,
 }
   claim @a.is_in_step(@now) and @b.is_in_step(@now)
+  claim @ledger.size <= @accesses.size
 
-// Whether the histories have grown by just the calls that were really made.
-spec fn Replay.has_recorded_calls(self, start: Replay) -> Bool {
-  @a.history == start.a.history.then(recorded(:a))
-    and @b.history == start.b.history.then(recorded(:b))
-}
+  // Only what has arrived is sent or held.
+  claim every request in @a.history.requests {
+    request.id <= @ledger.size and is_from(@accesses, request)
+  }
+  claim every request in @b.history.requests {
+    request.id <= @ledger.size and is_from(@accesses, request)
+  }
+  claim every block, reads in @waiting {
+    every index in reads {
+      index < @ledger.size
+        and @accesses[index].operation == :read
+        and @accesses[index].block == block
+        and @accesses[index].arrival <= @now
+    }
+  }
 
 pub fn run(accesses: [Access], geometry: Geometry, policy: Policy) -> Run {
   proved require trace.is_valid(accesses, geometry)
@@ -41,16 +54,36 @@ pub fn run(accesses: [Access], geometry: Geometry, policy: Policy) -> Run {
     recorded(:a).has_no_stale_read() and recorded(:b).has_no_stale_read()
   }
 
+  // Each write goes once to each half, each read goes once to one half, and nothing else is sent.
+  claim if succeeds {
+    every index, access in accesses {
+      to_a = recorded(:a).times_sent(index + 1)
+      to_b = recorded(:b).times_sent(index + 1)
+      if access.operation == :write { to_a == 1 and to_b == 1 } else { to_a + to_b == 1 }
+    }
+  }
+
+  claim if succeeds {
+    every half: Half {
+      every request in recorded(half).requests { is_from(accesses, request) }
+    }
+  }
+
   var replay = Replay { accesses, geometry, policy }
   for index, access in accesses {
     invariant replay.a.history == recorded(:a) and replay.b.history == recorded(:b)
     invariant replay.now == if index == 0 { 0 } else { accesses[index - 1].arrival }
+    invariant replay.ledger.size == index and replay.is_settled()
 
     replay.advance(until: access.arrival)
     replay.admit_next()
   }
 
   replay.advance(until: Int.max_value())
+  prove replay.a.history == recorded(:a) and replay.b.history == recorded(:b)
+
+  // No half owes a write now, so every held read has been released.
+  prove every block: Block { not replay.waiting.has(block) }
   Run { outcomes: ledger.outcomes(replay.ledger), held_reads: replay.held_reads }
 }
 
@@ -60,7 +93,9 @@ fn Replay.side(self, half: Half) -> edit Side {
 
 // Handles every completion up to and including `until`, and moves the clock there.
 fn Replay.advance(edit self, until: Micros) {
-  proved require @now <= until
+  proved require @now <= until and @is_settled()
+  claim if succeeds { @is_settled() }
+  claim @ledger.size == old @ledger.size
   claim if succeeds { @has_recorded_calls(old self) and @now == until }
 
   // Whatever is still queued completes later.
@@ -68,6 +103,7 @@ fn Replay.advance(edit self, until: Micros) {
 
   while @next_completion_time() is some(time) and time <= until {
     invariant @has_recorded_calls(old self) and @now <= until
+    invariant @is_settled() and @ledger.size == old @ledger.size
 
     @now = time
 
@@ -79,7 +115,8 @@ fn Replay.advance(edit self, until: Micros) {
       }
     }
 
-    for block in written {
+    for done, block in written {
+      invariant @has_placed_all([]) and @holds_only_what_it_must(written[done..])
       invariant @has_recorded_calls(old self)
 
       @release_reads(block)
@@ -91,6 +128,9 @@ fn Replay.advance(edit self, until: Micros) {
 
 // Returns none if both halves are idle.
 fn Replay.next_completion_time(edit self) -> Micros? {
+  claim @a.history.requests == old @a.history.requests
+    and @b.history.requests == old @b.history.requests
+  claim identical(@a.queue, old @a.queue) and identical(@b.queue, old @b.queue)
   claim if succeeds { @has_recorded_calls(old self) }
   claim if succeeds {
     if result is some(time) {
@@ -106,6 +146,17 @@ fn Replay.next_completion_time(edit self) -> Micros? {
 
 // Returns the request that the half completes at this moment, if there is one.
 fn Replay.complete_if_due(edit self, half: Half) -> Request? {
+  claim @a.history == old @a.history
+    and @b.history == old @b.history
+    and @ledger.size == old @ledger.size
+
+  // Only the completion of a write can end a wait, and only for its own block.
+  claim every block: Block {
+    if (old self).must_wait(block) and not @must_wait(block) {
+      result is some(request) and request.operation == :write and request.block == block
+    }
+  }
+
   request = try @side(half).complete_if_due(@now)
   @ledger[request.id - 1].complete(half, @now)
   request
@@ -114,11 +165,22 @@ fn Replay.complete_if_due(edit self, half: Half) -> Request? {
 // Routes the reads that were waiting for this block, in the trace's order, if a half may serve
 // them.
 fn Replay.release_reads(edit self, block: Block) {
-  claim @has_recorded_calls(old self)
+  proved require @has_placed_all([])
+  claim @has_recorded_calls(old self) and @has_placed_all([])
+  claim every other, _ in @waiting {
+    @must_wait(other)
+      or (other != block and (old @waiting).has(other) and not (old self).must_wait(other))
+  }
 
   if not @a.queue.is_up_to_date(block) and not @b.queue.is_up_to_date(block) { return }
   reads = @waiting.swap_remove(block) else return
-  for index in reads {
+  for done, index in reads {
+    invariant @has_placed_all(reads[done..])
+    invariant every other, _ in @waiting {
+      @must_wait(other)
+        or (other != block and (old @waiting).has(other) and not (old self).must_wait(other))
+    }
+
     invariant @has_recorded_calls(old self)
 
     @route_read(@job(index))
@@ -127,7 +189,10 @@ fn Replay.release_reads(edit self, block: Block) {
 
 // Takes in the next access of the trace, which arrives at this moment.
 fn Replay.admit_next(edit self) {
-  claim @has_recorded_calls(old self)
+  proved require @ledger.size < @accesses.size and @accesses[@ledger.size].arrival == @now
+  proved require @is_settled()
+  claim @is_settled()
+  claim @has_recorded_calls(old self) and @ledger.size == old @ledger.size + 1
 
   job = @job(@ledger.size)
   @ledger.push(Progress.new(job.request.operation))
@@ -143,7 +208,13 @@ fn Replay.job(self, index: Size) -> Job {
 }
 
 fn Replay.mirror_write(edit self, job: Job) {
-  proved require job.request.operation == :write and job.request.sent == @now
+  proved require job.request.operation == :write and @is_new(job)
+  claim @a.history.requests == old @a.history.requests + [job.request]
+  claim @b.history.requests == old @b.history.requests + [job.request]
+  claim every block: Block {
+    if (old self).must_wait(block) { @must_wait(block) }
+  }
+
   claim @has_recorded_calls(old self)
   claim Halves.send(:a, job.request) called and Halves.send(:b, job.request) called
 
@@ -152,7 +223,24 @@ fn Replay.mirror_write(edit self, job: Job) {
 }
 
 fn Replay.route_read(edit self, job: Job) {
-  proved require job.request.sent == @now
+  proved require job.request.operation == :read and @is_new(job)
+
+  // This read is sent or held, once, and no other request is.
+  claim every index, access in @accesses {
+    @copies_of_read(index, access.block)
+      == (old self).copies_of_read(index, access.block)
+        + if index == job.request.id - 1 { 1 } else { 0 }
+  }
+
+  claim every id: Int {
+    if id != job.request.id {
+      @a.history.times_sent(id) == (old @a.history).times_sent(id)
+        and @b.history.times_sent(id) == (old @b.history).times_sent(id)
+    }
+  }
+
+  claim every block: Block { @must_wait(block) == (old self).must_wait(block) }
+  claim every block, _ in @waiting { (old @waiting).has(block) or @must_wait(block) }
   claim @has_recorded_calls(old self)
   claim Halves.send.calls.size <= 1
 

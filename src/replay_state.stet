@@ -1,0 +1,44 @@
+// The terms in which a Replay's claims describe it. None of this is built.
+part of replay
+
+// Whether the histories have grown by just the calls that were really made.
+spec fn Replay.has_recorded_calls(self, start: Replay) -> Bool {
+  @a.history == start.a.history.then(recorded(:a))
+    and @b.history == start.b.history.then(recorded(:b))
+}
+
+// Whether this is a job for an access that has arrived, made at this moment.
+spec fn Replay.is_new(self, job: Job) -> Bool {
+  job.request.sent == @now and job.request.id <= @ledger.size and is_from(@accesses, job.request)
+}
+
+spec fn Replay.waiting_for(self, block: Block) -> [Size] { @waiting.get(block) else [] }
+
+// How many times the read at this position in the trace has been sent, or is waiting to be.
+spec fn Replay.copies_of_read(self, index: Int, block: Block) -> Int {
+  @a.history.times_sent(index + 1)
+    + @b.history.times_sent(index + 1)
+    + @waiting_for(block).count(held => held == index)
+}
+
+// Whether each write so far has gone once to each half, and each read has gone to one or is
+// waiting. `in_hand` has the reads that are about to be routed.
+spec fn Replay.has_placed_all(self, in_hand: [Size]) -> Bool {
+  every index, access in @accesses {
+    if index < @ledger.size {
+      match access.operation {
+        :write => @a.history.times_sent(index + 1) == 1 and @b.history.times_sent(index + 1) == 1
+        :read => @copies_of_read(index, access.block) + in_hand.count(held => held == index) == 1
+      }
+    }
+  }
+}
+
+// Whether reads wait only for blocks that both halves have yet to write, apart from the blocks that
+// are about to be looked at.
+spec fn Replay.holds_only_what_it_must(self, unchecked: [Block]) -> Bool {
+  every block, _ in @waiting { @must_wait(block) or unchecked.has(block) }
+}
+
+// This holds between one moment's work and the next.
+spec fn Replay.is_settled(self) -> Bool { @has_placed_all([]) and @holds_only_what_it_must([]) }
