@@ -1,4 +1,5 @@
 // What passed between the balancer and one half. Only claims use this, and it's never built.
+import ./ledger { Outcome }
 import ./protocol { Completion, Half, Halves, Request }
 import ./trace { Access }
 
@@ -25,6 +26,18 @@ pub spec fn History.then(self, later: History) -> History {
 
 pub spec fn History.times_sent(self, id: Int) -> Int {
   @requests.count(request => request.id == id)
+}
+
+pub spec fn History.has_no_repeats(self) -> Bool {
+  every later, request in @requests {
+    every earlier in 0..later { @requests[earlier].id != request.id }
+  }
+}
+
+// Whether each request has had one completion, which names it.
+pub spec fn History.is_answered(self) -> Bool {
+  @completions.size == @requests.size
+    and every position, request in @requests { @completions[position].id == request.id }
 }
 
 // Whether this is the trace's request with that id. A write is sent as it arrives, and a read no
@@ -56,6 +69,31 @@ pub spec fn History.has_no_stale_read(self) -> Bool {
       write = @requests[earlier]
       if read.operation == :read and write.operation == :write and write.block == read.block {
         earlier < @completions.size and @finish_time(earlier) <= read.sent
+      }
+    }
+  }
+}
+
+// Whether each read that went to this half has an outcome that says so, with the half's time for
+// it.
+pub spec fn reports_reads(outcomes: [Outcome], half: Half, history: History) -> Bool {
+  every position, request in history.requests {
+    if request.operation == :read {
+      outcomes.get(request.id - 1) is some(outcome)
+        and outcome.served_by == :one(half)
+        and outcome.done == history.finish_time(position)
+    }
+  }
+}
+
+// Whether each write has an outcome with the later of the two halves' times for it.
+pub spec fn reports_writes(outcomes: [Outcome], a: History, b: History) -> Bool {
+  every on_a, request in a.requests {
+    every on_b, twin in b.requests {
+      if request.operation == :write and twin.id == request.id {
+        outcomes.get(request.id - 1) is some(outcome)
+          and outcome.served_by == :both
+          and outcome.done == max(a.finish_time(on_a), b.finish_time(on_b))
       }
     }
   }

@@ -21,6 +21,10 @@ pub fn Progress.new(operation: Operation) -> Progress {
   Progress { operation }
 }
 
+pub spec fn Progress.on(self, half: Half) -> Micros? {
+  if half == :a { @on_a } else { @on_b }
+}
+
 fn Progress.awaits(self, half: Half) -> Bool {
   match (@operation, half) {
     (:read, _) => @on_a is none and @on_b is none
@@ -31,6 +35,7 @@ fn Progress.awaits(self, half: Half) -> Bool {
 
 pub fn Progress.complete(edit self, half: Half, now: Micros) {
   require @awaits(half)
+  proved require @awaits(half)
   claim @on_a == if half == :a { now } else { old @on_a }
   claim @on_b == if half == :b { now } else { old @on_b }
 
@@ -72,6 +77,7 @@ pub fn Progress.outcome(self) -> Outcome? {
 
 // Call this once the halves have nothing left to do.
 pub fn outcomes(ledger: [Progress]) -> List<Outcome> {
+  proved require every progress in ledger { progress.outcome() is not none }
   claim result.size == ledger.size
   claim every index in 0..ledger.size { ledger[index].outcome() == result[index] }
 

@@ -3,7 +3,7 @@ part replay_state
 
 import logging
 import ./disk { Block, Geometry, Micros }
-import ./history { is_from, recorded }
+import ./history { is_from, recorded, reports_reads, reports_writes }
 import ./ledger { Outcome, Progress }
 import ./policy { Forecast, Policy, predicted_cost }
 import ./protocol { Half, Halves, Request }
@@ -30,6 +30,9 @@ type Replay {
 }
   claim @a.is_in_step(@now) and @b.is_in_step(@now)
   claim @ledger.size <= @accesses.size
+  claim every index, progress in @ledger { progress.operation == @accesses[index].operation }
+  claim has_completions(@ledger, :a, @a) and has_nothing_unsent(@ledger, :a, @a)
+  claim has_completions(@ledger, :b, @b) and has_nothing_unsent(@ledger, :b, @b)
 
   // Only what has arrived is sent or held.
   claim every request in @a.history.requests {
@@ -68,6 +71,16 @@ pub fn run(accesses: [Access], geometry: Geometry, policy: Policy) -> Run {
       every request in recorded(half).requests { is_from(accesses, request) }
     }
   }
+
+  // Each of those has one completion, and the outcomes have the halves and times of those.
+  claim if succeeds { recorded(:a).is_answered() and recorded(:b).is_answered() }
+  claim if succeeds { result.outcomes.size == accesses.size }
+  claim if succeeds {
+    reports_reads(result.outcomes, :a, recorded(:a))
+      and reports_reads(result.outcomes, :b, recorded(:b))
+  }
+
+  claim if succeeds { reports_writes(result.outcomes, recorded(:a), recorded(:b)) }
 
   var replay = Replay { accesses, geometry, policy }
   for index, access in accesses {
@@ -146,6 +159,7 @@ fn Replay.next_completion_time(edit self) -> Micros? {
 
 // Returns the request that the half completes at this moment, if there is one.
 fn Replay.complete_if_due(edit self, half: Half) -> Request? {
+  proved require @has_placed_all([])
   claim @a.history == old @a.history
     and @b.history == old @b.history
     and @ledger.size == old @ledger.size

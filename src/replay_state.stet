@@ -7,9 +7,13 @@ spec fn Replay.has_recorded_calls(self, start: Replay) -> Bool {
     and @b.history == start.b.history.then(recorded(:b))
 }
 
-// Whether this is a job for an access that has arrived, made at this moment.
+// Whether this is a job for an access that has arrived and hasn't been sent, made at this moment.
 spec fn Replay.is_new(self, job: Job) -> Bool {
-  job.request.sent == @now and job.request.id <= @ledger.size and is_from(@accesses, job.request)
+  job.request.sent == @now
+    and job.request.id <= @ledger.size
+    and is_from(@accesses, job.request)
+    and @a.history.times_sent(job.request.id) == 0
+    and @b.history.times_sent(job.request.id) == 0
 }
 
 spec fn Replay.waiting_for(self, block: Block) -> [Size] { @waiting.get(block) else [] }
@@ -42,3 +46,21 @@ spec fn Replay.holds_only_what_it_must(self, unchecked: [Block]) -> Bool {
 
 // This holds between one moment's work and the next.
 spec fn Replay.is_settled(self) -> Bool { @has_placed_all([]) and @holds_only_what_it_must([]) }
+
+// Whether the ledger has just the completions that this half has reached, at the times it reported.
+spec fn has_completions(entries: [Progress], half: Half, side: Side) -> Bool {
+  every position, request in side.history.requests {
+    entered = entries.get(request.id - 1)?.on(half)
+    if position < side.served() {
+      entered is some(time) and time == side.history.finish_time(position)
+    } else {
+      entered is none
+    }
+  }
+}
+
+spec fn has_nothing_unsent(entries: [Progress], half: Half, side: Side) -> Bool {
+  every index, progress in entries {
+    side.history.times_sent(index + 1) > 0 or progress.on(half) is none
+  }
+}

@@ -38,7 +38,7 @@ pub type Side {
       and finish.head == @history.completions[@served()].head
   }
 
-  claim @history.has_no_stale_read()
+  claim @history.has_no_repeats() and @history.has_no_stale_read()
 
 // How many requests have left the queue.
 pub spec fn Side.served(self) -> Int { @history.requests.size - @queue.jobs.size }
@@ -62,13 +62,16 @@ pub fn Side.new() -> Side { Side {} }
 // block.
 pub fn Side.send(edit self, half: Half, job: Job) {
   proved require job.request.operation == :write or not @queue.owes_write(job.request.block)
-  proved require job.request.sent >= @free_since
+  proved require job.request.sent >= @free_since and @history.times_sent(job.request.id) == 0
   claim before Halves.send(to, request) { to == half and request == job.request }
   claim @queue.jobs.items() == old @queue.jobs.items() + [job]
   claim Halves.send(half, job.request) called and Halves.send.calls.size == 1
   claim @history == (old @history).then(recorded(half)) and recorded(half.other()).is_empty()
   claim @history.requests == old @history.requests + [job.request]
   claim @history.completions == old @history.completions
+  claim every position in 0..@served() {
+    @history.finish_time(position) == (old @history).finish_time(position)
+  }
 
   @queue.add(job)
   @history = proof_only(History { ..@history, requests: @history.requests + [job.request] })
@@ -84,6 +87,10 @@ pub fn Side.learn_finish(edit self, half: Half, geometry: Geometry) {
 
   claim @history.requests == old @history.requests
   claim (old @history.completions).is_prefix_of(@history.completions)
+  claim every position in 0..@served() {
+    @history.finish_time(position) == (old @history).finish_time(position)
+  }
+
   claim every now: Int {
     if (old self).is_in_step(now) { @is_in_step(now) }
   }
