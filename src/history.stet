@@ -62,16 +62,25 @@ pub spec fn History.finish_time(self, position: Int) -> Int {
   max(@requests[position].sent, @finish_time(position - 1)) + @completions[position].took
 }
 
-// Each read was sent only once the half had completed every write of that block that it had had.
+// Whether each read was sent only once the half had completed every write of its block that came
+// first. A write comes first if it does in the trace, on the clock or on the half's input.
 pub spec fn History.has_no_stale_read(self) -> Bool {
-  every later, read in @requests {
-    every earlier in 0..later {
-      write = @requests[earlier]
-      if read.operation == :read and write.operation == :write and write.block == read.block {
-        earlier < @completions.size and @finish_time(earlier) <= read.sent
+  every read_at, read in @requests {
+    every write_at, write in @requests {
+      came_first = write.id < read.id or write.sent < read.sent or write_at < read_at
+      if read.operation == :read
+          and write.operation == :write
+          and write.block == read.block
+          and came_first {
+        write_at < @completions.size and @finish_time(write_at) <= read.sent
       }
     }
   }
+}
+
+// Whether this request is later in the trace than any so far, and no earlier on the clock.
+pub spec fn History.all_precede(self, request: Request) -> Bool {
+  every earlier in @requests { earlier.id < request.id and earlier.sent <= request.sent }
 }
 
 // Whether each read that went to this half has an outcome that says so, with the half's time for

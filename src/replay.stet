@@ -36,10 +36,10 @@ type Replay {
 
   // Only what has arrived is sent or held.
   claim every request in @a.history.requests {
-    request.id <= @ledger.size and is_from(@accesses, request)
+    request.id <= @ledger.size and request.sent <= @now and is_from(@accesses, request)
   }
   claim every request in @b.history.requests {
-    request.id <= @ledger.size and is_from(@accesses, request)
+    request.id <= @ledger.size and request.sent <= @now and is_from(@accesses, request)
   }
   claim every block, reads in @waiting {
     every index in reads {
@@ -94,10 +94,33 @@ pub fn run(accesses: [Access], geometry: Geometry, policy: Policy) -> Run {
 
   replay.advance(until: Int.max_value())
   prove replay.a.history == recorded(:a) and replay.b.history == recorded(:b)
+  replay.results()
+}
+
+fn Replay.results(self) -> Run {
+  proved require @is_settled() and @ledger.size == @accesses.size
+  proved require @a.queue.jobs.size == 0 and @b.queue.jobs.size == 0
+  claim @waiting.is_empty()
+  claim result.outcomes.size == @accesses.size
+  claim reports_reads(result.outcomes, :a, @a.history)
+    and reports_reads(result.outcomes, :b, @b.history)
+  claim reports_writes(result.outcomes, @a.history, @b.history)
 
   // No half owes a write now, so every held read has been released.
-  prove every block: Block { not replay.waiting.has(block) }
-  Run { outcomes: ledger.outcomes(replay.ledger), held_reads: replay.held_reads }
+  prove every block: Block { not @waiting.has(block) }
+  prove every position, request in @a.history.requests {
+    @ledger[request.id - 1].operation == request.operation
+      and @ledger[request.id - 1].on_a is some(time)
+      and time == @a.history.finish_time(position)
+  }
+
+  prove every position, request in @b.history.requests {
+    @ledger[request.id - 1].operation == request.operation
+      and @ledger[request.id - 1].on_b is some(time)
+      and time == @b.history.finish_time(position)
+  }
+
+  Run { outcomes: ledger.outcomes(@ledger), held_reads: @held_reads }
 }
 
 fn Replay.side(self, half: Half) -> edit Side {
@@ -222,7 +245,7 @@ fn Replay.job(self, index: Size) -> Job {
 }
 
 fn Replay.mirror_write(edit self, job: Job) {
-  proved require job.request.operation == :write and @is_new(job)
+  proved require job.request.operation == :write and @is_new(job) and job.request.id == @ledger.size
   claim @a.history.requests == old @a.history.requests + [job.request]
   claim @b.history.requests == old @b.history.requests + [job.request]
   claim every block: Block {

@@ -62,6 +62,7 @@ pub fn Side.new() -> Side { Side {} }
 // block.
 pub fn Side.send(edit self, half: Half, job: Job) {
   proved require job.request.operation == :write or not @queue.owes_write(job.request.block)
+  proved require job.request.operation == :read or @history.all_precede(job.request)
   proved require job.request.sent >= @free_since and @history.times_sent(job.request.id) == 0
   claim before Halves.send(to, request) { to == half and request == job.request }
   claim @queue.jobs.items() == old @queue.jobs.items() + [job]
