@@ -140,7 +140,10 @@ fn Replay.advance(edit self, until: Micros) {
   while @next_completion_time() is some(time) and time <= until {
     invariant @has_recorded_calls(old self) and @now <= until
     invariant @is_settled() and @ledger.size == old @ledger.size
+    decreases @completions_left()
 
+    proof completions_run_out(self)
+    spec left = @completions_left()
     @now = time
 
     // If both halves finish together, a waiting read may choose between them.
@@ -152,6 +155,7 @@ fn Replay.advance(edit self, until: Micros) {
     }
 
     for done, block in written {
+      invariant @completions_left() < left
       invariant @has_placed_all([]) and @holds_only_what_it_must(written[done..])
       invariant @has_recorded_calls(old self)
 
@@ -170,7 +174,10 @@ fn Replay.next_completion_time(edit self) -> Micros? {
   claim if succeeds { @has_recorded_calls(old self) }
   claim if succeeds {
     if result is some(time) {
-      @now <= time and @a.is_done_until(time - 1) and @b.is_done_until(time - 1)
+      (@a.next_finish?.at == time or @b.next_finish?.at == time)
+        and @now <= time
+        and @a.is_done_until(time - 1)
+        and @b.is_done_until(time - 1)
     } else {
       @a.queue.jobs.size == 0 and @b.queue.jobs.size == 0
     }
@@ -186,6 +193,9 @@ fn Replay.complete_if_due(edit self, half: Half) -> Request? {
   claim @a.history == old @a.history
     and @b.history == old @b.history
     and @ledger.size == old @ledger.size
+
+  claim (result is not none) == ((old self).side(half).next_finish?.at == @now)
+  claim @completions_left() == (old self).completions_left() - if result is none { 0 } else { 1 }
 
   // Only the completion of a write can end a wait, and only for its own block.
   claim every block: Block {
@@ -203,6 +213,7 @@ fn Replay.complete_if_due(edit self, half: Half) -> Request? {
 // them.
 fn Replay.release_reads(edit self, block: Block) {
   proved require @has_placed_all([])
+  claim @completions_left() == (old self).completions_left()
   claim @has_recorded_calls(old self) and @has_placed_all([])
   claim every other, _ in @waiting {
     @must_wait(other)
@@ -213,12 +224,21 @@ fn Replay.release_reads(edit self, block: Block) {
   reads = @waiting.swap_remove(block) else return
   for done, index in reads {
     invariant @has_placed_all(reads[done..])
+      and @completions_left() == (old self).completions_left()
     invariant every other, _ in @waiting {
       @must_wait(other)
         or (other != block and (old @waiting).has(other) and not (old self).must_wait(other))
     }
 
     invariant @has_recorded_calls(old self)
+
+    // This read is in hand, so it hasn't been sent.
+    prove @copies_of_read(index, block) == 0 by {
+      prove index < @ledger.size
+        and @accesses[index].operation == :read
+        and @accesses[index].block == block
+      prove reads[done..].count(held => held == index) >= 1
+    }
 
     @route_read(@job(index))
   }
@@ -280,6 +300,7 @@ fn Replay.route_read(edit self, job: Job) {
   claim every block, _ in @waiting { (old @waiting).has(block) or @must_wait(block) }
   claim @has_recorded_calls(old self)
   claim Halves.send.calls.size <= 1
+  claim @completions_left() == (old self).completions_left()
 
   // It waits only if both halves owe a write of its block.
   claim (Halves.send never called) == (old self).must_wait(job.request.block)

@@ -64,3 +64,13 @@ spec fn has_nothing_unsent(entries: [Progress], half: Half, side: Side) -> Bool 
     side.history.times_sent(index + 1) > 0 or progress.on(half) is none
   }
 }
+
+// Each half completes each request at most once, so this is the most that can still come.
+spec fn Replay.completions_left(self) -> Int { 2 * @ledger.size - @a.served() - @b.served() }
+
+proof fn completions_run_out(replay: Replay) {
+  claim replay.completions_left() >= 0
+
+  pigeonhole_in_range(replay.a.history.requests, request => request.id, 1, replay.ledger.size + 1)
+  pigeonhole_in_range(replay.b.history.requests, request => request.id, 1, replay.ledger.size + 1)
+}
