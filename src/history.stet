@@ -108,6 +108,14 @@ pub spec fn reports_writes(outcomes: [Outcome], a: History, b: History) -> Bool 
   }
 }
 
+pub spec fn suits(outcomes: [Outcome], accesses: [Access]) -> Bool {
+  every index, access in accesses {
+    outcomes.get(index) is some(outcome)
+      and outcome.done >= access.arrival
+      and (outcome.served_by == :both) == (access.operation == :write)
+  }
+}
+
 pub proof fn the_past_is_fixed(before: History, after: History, count: Int) {
   require before.requests.is_prefix_of(after.requests)
   require before.completions.is_prefix_of(after.completions)

@@ -3,7 +3,7 @@ part replay_state
 
 import logging
 import ./disk { Block, Geometry, Micros }
-import ./history { is_from, recorded, reports_reads, reports_writes }
+import ./history { is_from, recorded, reports_reads, reports_writes, suits }
 import ./ledger { Outcome, Progress }
 import ./policy { Forecast, Policy, predicted_cost }
 import ./protocol { Half, Halves, Request }
@@ -53,6 +53,7 @@ type Replay {
 pub fn run(accesses: [Access], geometry: Geometry, policy: Policy) -> Run {
   proved require trace.is_valid(accesses, geometry)
   claim never uses Halves.send except [Side.send]
+  claim never uses Side.send except [Replay.route_read, Replay.mirror_write]
   claim if succeeds {
     recorded(:a).has_no_stale_read() and recorded(:b).has_no_stale_read()
   }
@@ -82,6 +83,9 @@ pub fn run(accesses: [Access], geometry: Geometry, policy: Policy) -> Run {
 
   claim if succeeds { reports_writes(result.outcomes, recorded(:a), recorded(:b)) }
 
+  // Nothing is done before it arrives, and only a write is served by both halves.
+  claim if succeeds { suits(result.outcomes, accesses) }
+
   var replay = Replay { accesses, geometry, policy }
   for index, access in accesses {
     invariant replay.a.history == recorded(:a) and replay.b.history == recorded(:b)
@@ -105,6 +109,7 @@ fn Replay.results(self) -> Run {
   claim reports_reads(result.outcomes, :a, @a.history)
     and reports_reads(result.outcomes, :b, @b.history)
   claim reports_writes(result.outcomes, @a.history, @b.history)
+  claim suits(result.outcomes, @accesses)
 
   // No half owes a write now, so every held read has been released.
   prove every block: Block { not @waiting.has(block) }
