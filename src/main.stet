@@ -85,6 +85,22 @@ fn run_policy(
   options: ReplayOptions,
 ) -> Run {
   proved require trace.is_valid(accesses, geometry)
+  claim before replay.run(replayed, shape, chosen) {
+    replayed == accesses
+      and shape == geometry
+      and chosen == policy
+      and Processes.start returned _
+      and replay.run never called
+  }
+
+  // The result is that replay's, and stands only if the simulators then ended cleanly.
+  claim if succeeds {
+    any replay.run returned run { run == result }
+  }
+
+  claim if succeeds {
+    after replay.run returned _ { Processes.finish returned _ }
+  }
 
   var halves =
     Processes.start(options.timeout, half => simulator_command(options.simulator, geometry, half))
@@ -94,7 +110,28 @@ fn run_policy(
   run
 }
 
+spec fn has_run(policy: Policy) -> Bool { run_policy(policy: policy) returned _ }
+
+spec fn is_what_ran(shown: Comparison) -> Bool {
+  every run_policy(accesses, _, policy, _) returned run {
+    shown.accesses == accesses
+      and run == if policy == :predictive { shown.predictive } else { shown.alternating }
+  }
+}
+
 fn compare_policies(file: cli.FileOrDash, geometry: Geometry, options: ReplayOptions) -> u8 {
+  // Both policies get the trace that was read, on disks of the same shape.
+  claim before run_policy(accesses, shape, _, given) {
+    shape == geometry and given == options and any read_trace returned read { read == accesses }
+  }
+
+  // Nothing is reported until both have run without a fault, and each is reported as itself.
+  claim before io.with_stdout(_) { has_run(:predictive) and has_run(:alternating) }
+  claim before Comparison.summary(shown) { is_what_ran(shown) }
+  claim before Comparison.write_requests(shown, _) { is_what_ran(shown) }
+  claim if run_policy failed _ { result == run_failed }
+  claim never uses Stdout except [io.with_stdout]
+
   accesses = read_trace(file, geometry) catch e {
     return match e {
       trace.BadLine(bad) =>
