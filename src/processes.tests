@@ -2,20 +2,24 @@ import exec { FakeExec, FakeStreams, Script, ScriptStep, Scripts }
 
 with Exec, Scripts = FakeExec.new(), Net = FakeStreams.new()
 
-// Half a is sent two requests and follows the script, while half b stays idle. Returns what half a
-// completed, or else what went wrong.
-fn talk_to(script: Script) -> Text {
-  Exec.register("half-a", script)
-  Exec.register("half-b", Script { steps: [:read_to_end] })
-  var halves = Processes.start(10s, half => if half is :a { "half-a" } else { "half-b" })
+fn start_halves() -> Processes {
+  Processes.start(10s, half => if half is :a { "half-a" } else { "half-b" })
+}
+
+// This half is sent two requests and follows the script, while the other stays idle. Returns what
+// it completed, or else what went wrong.
+fn talk_to(half: Half, script: Script) -> Text {
+  Exec.register("half-{half.name}", script)
+  Exec.register("half-{half.other().name}", Script { steps: [:read_to_end] })
+  var halves = start_halves()
   var heard = ""
   with Halves = edit halves {
     for id in 1..=2 {
-      Halves.send(:a, Request { id, sent: 0, operation: :read, block: 5 })
+      Halves.send(half, Request { id, sent: 0, operation: :read, block: 5 })
     }
 
     for _ in 1..=2 {
-      match Halves.receive(:a) {
+      match Halves.receive(half) {
         :completed(completion) => heard.add(completion.line())
         :failed(reason) => return reason
         :timed_out | :canceled | :malformed => panic("nothing interrupts this test")
@@ -23,7 +27,11 @@ fn talk_to(script: Script) -> Text {
     }
   }
 
-  halves.finish() catch e { return e.reason }
+  halves.finish() catch e {
+    expect e.half == half
+    return e.reason
+  }
+
   heard
 }
 
@@ -43,8 +51,9 @@ test "completions may come in pieces, and each has its own time limit" {
     :read_to_end,
   ]
 
-  expect talk_to(Script { steps }) == answers
-  expect Exec.stdin_of(0) == "1 0 read 5\n2 0 read 5\n"
+  half = each(Half.all)
+  expect talk_to(half, Script { steps }) == answers
+  expect Exec.stdin_of(Int(half)) == "1 0 read 5\n2 0 read 5\n"
 }
 
 test "a half that ends badly is reported" {
@@ -58,7 +67,7 @@ test "a half that ends badly is reported" {
     (Script { runnable: false }, "couldn't start: it isn't a program"),
   )
 
-  expect talk_to(script) == reason
+  expect talk_to(each(Half.all), script) == reason
 }
 
 test "a half that talks nonsense is reported" {
@@ -68,5 +77,35 @@ test "a half that talks nonsense is reported" {
     ("1".repeat(5_000), "wrote a line of over 4096 bytes"),
   )
 
-  expect talk_to(says(output)) == reason
+  expect talk_to(each(Half.all), says(output)) == reason
+}
+
+test "the first thing that went wrong is reported, however the half then ends" {
+  code = each(0, 3)
+  Exec.register("half-a", Script { steps: [:read_to_end, :sleep(1s)] })
+  Exec.register("half-b", Script { steps: [:stdout("hello\n")], code })
+  var halves = start_halves()
+  expected = HalfFailed { half: :b, reason: "wrote a line that isn't ID TOOK CYLINDER: hello" }
+  expect halves.finish() fails expected
+}
+
+test "a half that has answered may then be idle for longer than the time limit" {
+  Exec.register("half-a", Script { steps: [:stdout("1 5 0\n"), :read_to_end] })
+  steps: List<ScriptStep> = [
+    :sleep(9s),
+    :stdout("2 5 0\n"),
+    :sleep(9s),
+    :stdout("3 5 0\n"),
+    :read_to_end,
+  ]
+  Exec.register("half-b", Script { steps })
+  var halves = start_halves()
+  with Halves = edit halves {
+    for (half, id) in [(Half.a, 1), (Half.b, 2), (Half.b, 3)] {
+      Halves.send(half, Request { id, sent: 0, operation: :read, block: 5 })
+      expect Halves.receive(half) == :completed(Completion { id, took: 5, head: 0 })
+    }
+  }
+
+  expect halves.finish() succeeds
 }

@@ -91,16 +91,33 @@ table Nonsense | completion: Completion                               | reason: 
   endless      | Completion { id: 1, took: Int.max_value(), head: 0 } | "completed request 1 after the clock's last moment"
 }
 
+// Replays a first request that reaches this half, which gives this answer. Half b is only reached
+// by a write, which half a completes properly.
+fn run_with_answer(half: Half, answer: Halves.receive) -> Run {
+  if half is :b {
+    Halves.receive.answer_next(:completed(Completion { id: 1, took: 1, head: 0 }))
+  }
+
+  Halves.receive.answer_next(answer)
+  run([access(1, if half is :a { :read } else { :write }, 0)], geometry, :predictive)
+}
+
 test "a completion that can't be right fails the run" {
   nonsense = each(Nonsense.all)
-  Halves.receive.answer_next(:completed(nonsense.completion))
-  expected = HalfFailed { half: :a, reason: nonsense.reason }
-  expect run([access(1, :read, 0)], geometry, :predictive) fails expected
+  half = each(Half.all)
+  expected = HalfFailed { half, reason: nonsense.reason }
+  expect run_with_answer(half, :completed(nonsense.completion)) fails expected
 }
 
 test "a half that doesn't answer fails the run" {
-  Halves.receive.answer_next(each(:failed("died"), :timed_out, :canceled, :malformed))
-  expect run([access(1, :read, 0)], geometry, :predictive) fails HalfFailed { half: :a, .. }
+  half = each(Half.all)
+  answer: Halves.receive = each(:failed("died"), :timed_out, :canceled, :malformed)
+  expected = HalfFailed {
+    half,
+    reason: if answer is :failed(_) { "died" } else { "didn't answer" },
+  }
+
+  expect run_with_answer(half, answer) fails expected
 }
 
 // Generated traces use few blocks and short times, so that requests overlap and tie.

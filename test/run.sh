@@ -72,6 +72,19 @@ expect_failure ./missing "couldn't start: no such file or folder"
 echo 'sleep 60 & echo $! > "$2.pid"; wait' | simulator hangs
 expect_failure ./hangs 'kept us waiting for 1s (see --timeout)' 1s
 
+# The very last simulator, which is the alternating policy's half b, answers well and then fails.
+simulator fails_last <<'END'
+while read -r id _; do echo "$id 100 0"; done
+if [ "$2" = b ] && ! mkdir ran_before 2> /dev/null; then exit 3; fi
+END
+expect_exit 1 "$PROGRAM" replay trace --simulator ./fails_last
+echo 'mirror: half b exited with code 3' | diff - err
+diff /dev/null out
+
+# A report that couldn't be written isn't a success.
+expect_exit 1 sh -c '"$PROGRAM" replay trace > /dev/full'
+grep -q '^mirror: the report is incomplete' err
+
 # A balancer that's killed leaves nothing running, not even what its simulators started.
 rm -f a.pid b.pid
 "$PROGRAM" replay trace --simulator ./hangs &
