@@ -57,6 +57,14 @@ test "a replay reports each request, and then the summary" with scenarios {
   })
 }
 
+// The seek of a quarter of the disk takes 5,500, and the block has then passed by 9,600.
+test "the built-in simulators get the disks' shape" with scenarios {
+  with_tool(() => {
+    result = run_command("replay - --cylinders 4 --blocks-per-cylinder 10", input: "0 read 15\n")
+    expect result.stdout.lines()[1].words().list().join(" ") == "1 0 read 15 a 9600 a 9600"
+  })
+}
+
 test "a bad trace or command line is refused before anything is started" with scenarios {
   with_tool(() => {
     expect run_command("replay sample --cylinders 10") == CommandResult {
@@ -108,5 +116,8 @@ test "--log records each routing decision and its predicted cost" with scenarios
     expect records[1].at("a_queue").int() == 1 and records[1].at("a_cost_us").int() == 9_195
     expect records[3].at("cost_us").int() == 0 and records[3].at("a_head").int() == 9_000
     expect records[7].at("cost_us").int() == 9_535
+    expect records[1].at("b_state").text() == "ready" and records[1].at("b_queue").int() == 0
+    expect records[3].at("b_head").int() == 5 and records[3].at("b_cost_us").int() == 9_535
+    expect records[3].at("block").int() == 9_000_500 and records[3].at("cylinder").int() == 9_000
   })
 }

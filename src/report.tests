@@ -83,3 +83,62 @@ test "a read that the predictive policy served later counts as slower" {
 test "there's no change from a latency of zero" {
   expect change(5, 0) == "n/a" and change(5, 5) == "0.0%"
 }
+
+test "each row of latencies has its own measure" {
+  // The latencies are the squares from 1 to 200, and twice those, so that no two measures agree.
+  reads = List.filled_by(200, _ => access(0, :read, 0))
+  ours = List.filled_by(200, index => (ServedBy.one(:a), Micros((index + 1).pow(2))))
+  naive = ours.map(((served_by, done)) => (served_by, Micros(2 * done)))
+  comparison = Comparison {
+    accesses: reads,
+    predictive: run_of(0, ours),
+    alternating: run_of(0, naive),
+  }
+
+  expect comparison.latency_rows(:read).map(row => row.join(" ")) == [
+    "read latency, mean (us) 13434 26867 -50.0%",
+    "read latency, median (us) 10000 20000 -50.0%",
+    "read latency, p99 (us) 39204 78408 -50.0%",
+    "read latency, max (us) 40000 80000 -50.0%",
+  ]
+}
+
+data Served { half: Half, latency: Size }
+data Row { arrival: Size, operation: Operation, block: Size, ours: Served, naive: Served }
+
+fn Row.outcome(self, served: Served) -> (ServedBy, Micros) {
+  (if @operation is :read { :one(served.half) } else { :both }, @arrival + served.latency)
+}
+
+fn Row.cells(self, served: Served) -> Text {
+  "{if @operation is :read { served.half.name } else { "both" }} {served.latency}"
+}
+
+test "any request has exactly one line, and any read is in one half's share" (rows: List<Row>) {
+  requested = rows.map(row => access(row.arrival, row.operation, row.block))
+  comparison = Comparison {
+    accesses: requested,
+    predictive: run_of(0, rows.map(row => row.outcome(row.ours))),
+    alternating: run_of(0, rows.map(row => row.outcome(row.naive))),
+  }
+
+  var output = List<u8>()
+  comparison.write_requests(bytes => output.extend(bytes))
+  printed = output.utf8_lossy()
+  lines = printed.lines()
+  expect lines.size == 1 + rows.size
+  for index, row in rows {
+    request = "{index + 1} {row.arrival} {row.operation.name} {row.block}"
+    expect lines[1 + index].words().list().join(" ")
+      == "{request} {row.cells(row.ours)} {row.cells(row.naive)}"
+  }
+
+  summary = comparison.summary()
+  reads = rows.filter(row => row.operation is :read)
+  for half in Half.all {
+    counts = summary.lines()[2 + Int(half)].words().filter(word => not word.starts_with("("))
+    ours = reads.count(row => row.ours.half == half)
+    naive = reads.count(row => row.naive.half == half)
+    expect counts.join(" ") == "reads on half {half.name} {ours} {naive}"
+  }
+}

@@ -14,6 +14,17 @@ test "the next block follows at once if it's queued, and otherwise takes a turn"
   expect simulator.answer("3 13 read 2") == "3 6005 0\n"
 }
 
+test "a cylinder that's read in order takes one turn, even if its blocks don't divide that" {
+  slots = each(1, 7, 7_001)
+  var simulator = Simulator.new(Geometry { cylinders: 1, blocks_per_cylinder: slots }, :a)
+  var total = 0
+  for block in 0..slots {
+    total += simulator.serve(Request { id: block + 1, sent: 0, operation: :read, block }).took
+  }
+
+  expect total == turn_micros
+}
+
 test "half b is half a turn ahead" {
   var simulator = Simulator.new(geometry, :b)
   expect simulator.answer("1 0 read 0") == "1 3006 0\n"

@@ -10,3 +10,19 @@ test "percentiles are by nearest rank" {
 test "the largest latencies don't overflow the mean" {
   expect summarize([Int.max_value(), Int.max_value()])?.mean == Int.max_value()
 }
+
+type Latencies = List<u16> where it.size > 0
+
+test "a summary meets the definitions" (drawn: Latencies) {
+  latencies = drawn.map(latency => Micros(latency))
+  summary = summarize(latencies) else panic("there are latencies")
+  count = latencies.size
+  expect summary.max == latencies.max()
+  expect 2 * (summary.mean * count - latencies.sum()).abs() <= count
+
+  // A percentile is the least latency that covers that share of them.
+  for (found, percent) in [(summary.median, 50), (summary.p99, 99)] {
+    expect 100 * latencies.count(latency => latency <= found) >= percent * count
+    expect 100 * latencies.count(latency => latency < found) < percent * count
+  }
+}
