@@ -56,6 +56,14 @@ pub spec fn Side.is_done_until(self, moment: Int) -> Bool {
   if @next_finish is some(finish) { moment < finish.at } else { @queue.jobs.size == 0 }
 }
 
+// Whether this completes the job that's being served, on the disk and within the clock's range.
+spec fn Side.can_be_next(self, completion: Completion, geometry: Geometry) -> Bool {
+  request = @history.requests.get(@served()) else return false
+  completion.id == request.id
+    and completion.head < geometry.cylinders
+    and max(request.sent, @free_since) + completion.took <= Int.max_value()
+}
+
 pub fn Side.new() -> Side { Side {} }
 
 // Every request reaches a half through here, and no read reaches one that owes a write of its
@@ -82,6 +90,12 @@ pub fn Side.send(edit self, half: Half, job: Job) {
 
 // Waits for the simulator's answer about the job that it's serving, unless that's known already.
 pub fn Side.learn_finish(edit self, half: Half, geometry: Geometry) {
+  // It fails if the answer can't be right, and for no other reason.
+  claim if Halves.receive never called { succeeds }
+  claim every Halves.receive(_) returned answer {
+    succeeds == (answer is :completed(completion) and (old self).can_be_next(completion, geometry))
+  }
+
   claim if succeeds {
     @history == (old @history).then(recorded(half)) and recorded(half.other()).is_empty()
   }
