@@ -1,4 +1,5 @@
-// What passed between the balancer and one half. Only claims use this, and it's never built.
+// What passed between the balancer and each half, and the rules that it has to keep. Only claims
+// use this, and it's never built.
 import ./ledger { Outcome }
 import ./protocol { Completion, Half, Halves, Request }
 import ./trace { Access }
@@ -83,8 +84,7 @@ pub spec fn History.all_precede(self, request: Request) -> Bool {
   every earlier in @requests { earlier.id < request.id and earlier.sent <= request.sent }
 }
 
-// Whether each read that went to this half has an outcome that says so, with the half's time for
-// it.
+// Whether each read that went to this half has an outcome with that half and its time.
 pub spec fn reports_reads(outcomes: [Outcome], half: Half, history: History) -> Bool {
   every position, request in history.requests {
     if request.operation == :read {
@@ -108,7 +108,8 @@ pub spec fn reports_writes(outcomes: [Outcome], a: History, b: History) -> Bool 
   }
 }
 
-pub spec fn suits(outcomes: [Outcome], accesses: [Access]) -> Bool {
+// Whether no request is done before it arrives, and the writes alone are served by both halves.
+pub spec fn fits_trace(outcomes: [Outcome], accesses: [Access]) -> Bool {
   every index, access in accesses {
     outcomes.get(index) is some(outcome)
       and outcome.done >= access.arrival
@@ -116,6 +117,7 @@ pub spec fn suits(outcomes: [Outcome], accesses: [Access]) -> Bool {
   }
 }
 
+// What's sent or heard later doesn't move an earlier completion.
 pub proof fn the_past_is_fixed(before: History, after: History, count: Int) {
   require before.requests.is_prefix_of(after.requests)
   require before.completions.is_prefix_of(after.completions)

@@ -34,6 +34,7 @@ fn Progress.awaits(self, half: Half) -> Bool {
 }
 
 pub fn Progress.complete(edit self, half: Half, now: Micros) {
+  // This is both proved of each caller and checked on each call.
   require @awaits(half)
   proved require @awaits(half)
   claim @on_a == if half == :a { now } else { old @on_a }

@@ -3,7 +3,7 @@ part replay_state
 
 import logging
 import ./disk { Block, Geometry, Micros }
-import ./history { is_from, recorded, reports_reads, reports_writes, suits }
+import ./history { fits_trace, is_from, recorded, reports_reads, reports_writes }
 import ./ledger { Outcome, Progress }
 import ./policy { Forecast, Policy, predicted_cost }
 import ./protocol { Half, Halves, Request }
@@ -28,7 +28,10 @@ type Replay {
   waiting: Map<Block, List<Size>> = Map(),
   held_reads: Int = 0,
 }
+  // The clock never passes a completion that hasn't been handled.
   claim @a.is_in_step(@now) and @b.is_in_step(@now)
+
+  // The ledger says what the halves said.
   claim @ledger.size <= @accesses.size
   claim every index, progress in @ledger { progress.operation == @accesses[index].operation }
   claim has_completions(@ledger, :a, @a) and has_nothing_unsent(@ledger, :a, @a)
@@ -54,6 +57,8 @@ pub fn run(accesses: [Access], geometry: Geometry, policy: Policy) -> Run {
   proved require trace.is_valid(accesses, geometry)
   claim never uses Halves.send except [Side.send]
   claim never uses Side.send except [Replay.route_read, Replay.mirror_write]
+
+  // The rest are about the calls that the simulators really got, and their answers.
   claim if succeeds {
     recorded(:a).has_no_stale_read() and recorded(:b).has_no_stale_read()
   }
@@ -84,7 +89,7 @@ pub fn run(accesses: [Access], geometry: Geometry, policy: Policy) -> Run {
   claim if succeeds { reports_writes(result.outcomes, recorded(:a), recorded(:b)) }
 
   // Nothing is done before it arrives, and only a write is served by both halves.
-  claim if succeeds { suits(result.outcomes, accesses) }
+  claim if succeeds { fits_trace(result.outcomes, accesses) }
 
   var replay = Replay { accesses, geometry, policy }
   for index, access in accesses {
@@ -101,6 +106,7 @@ pub fn run(accesses: [Access], geometry: Geometry, policy: Policy) -> Run {
   replay.results()
 }
 
+// Call this once every access has arrived and both halves are idle.
 fn Replay.results(self) -> Run {
   proved require @is_settled() and @ledger.size == @accesses.size
   proved require @a.queue.jobs.size == 0 and @b.queue.jobs.size == 0
@@ -109,10 +115,12 @@ fn Replay.results(self) -> Run {
   claim reports_reads(result.outcomes, :a, @a.history)
     and reports_reads(result.outcomes, :b, @b.history)
   claim reports_writes(result.outcomes, @a.history, @b.history)
-  claim suits(result.outcomes, @accesses)
+  claim fits_trace(result.outcomes, @accesses)
 
   // No half owes a write now, so every held read has been released.
   prove every block: Block { not @waiting.has(block) }
+
+  // Both queues are empty, so the ledger has a completion of everything that was sent.
   prove every position, request in @a.history.requests {
     @ledger[request.id - 1].operation == request.operation
       and @ledger[request.id - 1].on_a is some(time)
@@ -220,21 +228,14 @@ fn Replay.release_reads(edit self, block: Block) {
   proved require @has_placed_all([])
   claim @completions_left() == (old self).completions_left()
   claim @has_recorded_calls(old self) and @has_placed_all([])
-  claim every other, _ in @waiting {
-    @must_wait(other)
-      or (other != block and (old @waiting).has(other) and not (old self).must_wait(other))
-  }
+  claim @has_released(block, old self)
 
   if not @a.queue.is_up_to_date(block) and not @b.queue.is_up_to_date(block) { return }
   reads = @waiting.swap_remove(block) else return
   for done, index in reads {
     invariant @has_placed_all(reads[done..])
       and @completions_left() == (old self).completions_left()
-    invariant every other, _ in @waiting {
-      @must_wait(other)
-        or (other != block and (old @waiting).has(other) and not (old self).must_wait(other))
-    }
-
+    invariant @has_released(block, old self)
     invariant @has_recorded_calls(old self)
 
     // This read is in hand, so it hasn't been sent.

@@ -45,6 +45,15 @@ spec fn Replay.holds_only_what_it_must(self, unchecked: [Block]) -> Bool {
   every block, _ in @waiting { @must_wait(block) or unchecked.has(block) }
 }
 
+// Whether every wait that could end has ended, apart from those for other blocks that already could
+// at `start`.
+spec fn Replay.has_released(self, block: Block, start: Replay) -> Bool {
+  every other, _ in @waiting {
+    @must_wait(other)
+      or (other != block and start.waiting.has(other) and not start.must_wait(other))
+  }
+}
+
 // This holds between one moment's work and the next.
 spec fn Replay.is_settled(self) -> Bool { @has_placed_all([]) and @holds_only_what_it_must([]) }
 
@@ -60,6 +69,7 @@ spec fn has_completions(entries: [Progress], half: Half, side: Side) -> Bool {
   }
 }
 
+// Whether the ledger has no completion from this half of a request that it wasn't sent.
 spec fn has_nothing_unsent(entries: [Progress], half: Half, side: Side) -> Bool {
   every index, progress in entries {
     side.history.times_sent(index + 1) > 0 or progress.on(half) is none
