@@ -97,6 +97,11 @@ pub fn run(accesses: [Access], geometry: Geometry, policy: Policy) -> Run {
     invariant replay.now == if index == 0 { 0 } else { accesses[index - 1].arrival }
     invariant replay.ledger.size == index and replay.is_settled()
 
+    // No proof needs this. It ties route_read's claims to the policy and disks that were asked for.
+    invariant replay.policy == policy
+      and replay.geometry == geometry
+      and replay.accesses == accesses
+
     replay.advance(until: access.arrival)
     replay.admit_next()
   }
