@@ -57,24 +57,46 @@ sent, TOOK is the microseconds spent serving it (not queued), and CYLINDER is wh
 
 ## How sure it is
 
-**Proved**
+**Proved**, for any trace and whatever the simulators answer, of a replay that ends with a result
+- Each read is sent exactly once, to one half, even if it was held. Each write is sent once to each
+  half, as it arrives. Nothing else is sent.
+- No read is stale. By the times that its half reported, that half had completed every write of the
+  block that's earlier in the trace, or that arrived before the read was sent.
+- Each request has exactly one outcome. A read's has the half that served it and the time that the
+  half reported, and a write's has the later of the two halves' times. No latency is negative.
+- A request leaves its half's queue only on its own completion, when the clock shows the reported
+  time. The clock never skips a completion, and the loop that advances it can't go on forever.
+- A read is held only while both halves owe a write of its block.
+- If both halves may serve a read, the predictive policy takes the one with the lower cost, as
+  worked out above from its queue length and predicted head. A tie, and the alternating policy, go
+  to the half whose turn it is, and sending a read gives the turn to the other half.
 - A predicted seek costs the same in both directions, is zero exactly when the cylinders are equal,
   and never falls with distance.
-- No read is sent to a half that has a write of that block in the balancer's queue for it. That a
-  write leaves the queue at the right simulated moment is only tested.
-- Given the two halves' forecasts, a read waits only if neither may serve it. If both may, the
-  predictive policy takes one with the lowest cost. Building the forecasts is only tested.
-- Mirroring a write sends it to both halves. Its outcome needs a completion from each, and has the
-  later one's time.
+
+**Proved** of the rest of the command
+- The replayed requests are in order of arrival, and each has the cylinder that holds its block.
+- Both policies get the same requests and the same shape of disk, and simulators are started for
+  each. Each policy's results reach the report under its own name.
+- A completion is accepted exactly when it names the next request, its cylinder exists and its time
+  fits the clock.
+- No report is begun unless both replays, and the checks as their simulators exit, have passed.
+
+The proofs start at the parsed trace and the parsed completions, and stop at the outcomes that are
+handed to the report. They take a simulator's word for its times and its head. They don't rule out
+a panic, such as an overflow.
 
 **Checked on every run**
-- Each read has exactly one completion, and each write one from each half. Otherwise the program
-  stops with no report.
-- A simulator answers each request once, in order, with a cylinder that exists.
+- A simulator answers each request once, in order, with a cylinder that exists, within the time
+  limit, and exits with 0. Otherwise the program stops with no report.
 
 **Only tested**
-- The latencies and the routing as a whole, against a slow model on generated traces.
-- Reading traces, the report, the log, the built-in simulator, starting fresh disks for each policy
-  and handling simulators that fail.
+- The replay as a whole, against a slow model, on generated traces and with heads that end up
+  anywhere. That also covers the count of held reads, the order of events within one microsecond,
+  and that nothing but a read changes whose turn it is.
+- The numbers in the seek formula, and the cost of a typical request.
+- The report's text: its line for each request, the split, the statistics and the comparison.
+- Reading a trace's lines, the log, the exit codes and the built-in simulator.
+- Starting the simulators with the right arguments, the pipes to them, and noticing that either one
+  has died, hung or written something that isn't a completion.
 - Traces of a million requests. They take from 2 to 30 seconds and under 250 MB. A light load is
   the slowest, since each request is then a round trip to a simulator.
