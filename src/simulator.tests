@@ -25,6 +25,12 @@ test "a cylinder that's read in order takes one turn, even if its blocks don't d
   expect total == turn_micros
 }
 
+test "a block that has just passed takes a turn, even if it passes in under a microsecond" {
+  var simulator = Simulator.new(Geometry { cylinders: 1, blocks_per_cylinder: 16_065 }, :a)
+  expect simulator.answer("1 0 write 6") == "1 2 0\n"
+  expect simulator.answer("2 0 read 6") == "2 6000 0\n"
+}
+
 test "half b is half a turn ahead" {
   var simulator = Simulator.new(geometry, :b)
   expect simulator.answer("1 0 read 0") == "1 3006 0\n"
