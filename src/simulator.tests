@@ -56,3 +56,43 @@ test "a request takes its seek and under two turns" (
   expect completion.head == block / shape.blocks_per_cylinder
   expect seek <= completion.took < seek + 2 * turn_micros
 }
+
+// Generated requests crowd onto a few neighboring blocks, and most find the disk still busy.
+type Few = Int where 0 <= it <= 3
+data Visit { gap: Few, gap_unit: GapUnit, cylinder: Few, past_first: Few }
+
+table GapUnit | micros: Int {
+  queued      | 0
+  microsecond | 1
+  half_turn   | 3_000
+}
+
+// This numbers every block that ever passes under a head, from the first turn on. A request is
+// served by the first pass of its block that's later than the previous request's and that the arm
+// is in time for.
+test "each request is served the next time that its block comes round" (
+  slots: disk.Count,
+  first_slot: Size,
+  half: Half,
+  visits: List<Visit>,
+) {
+  shape = Geometry { cylinders: 4, blocks_per_cylinder: each(slots, 1_000, 6_001, 16_065) }
+  per_turn = shape.blocks_per_cylinder
+  lead = if half is :a { 0 } else { 3_000 }
+  var simulator = Simulator.new(shape, half)
+  var sent = 0, done = 0, last_pass = -1, head: Cylinder = 0
+  for index, visit in visits {
+    sent += visit.gap * visit.gap_unit.micros
+    started = max(sent, done)
+    arm_ready = started + shape.seek_micros(head, visit.cylinder)
+    slot = (first_slot + visit.past_first) % per_turn
+    var pass = slot
+    while pass <= last_pass or pass * 6_000 / per_turn - lead < arm_ready { pass += per_turn }
+
+    done = (pass + 1) * 6_000 / per_turn - lead
+    last_pass = pass
+    head = visit.cylinder
+    request = Request { id: index + 1, sent, operation: :read, block: head * per_turn + slot }
+    expect simulator.serve(request) == Completion { id: index + 1, took: done - started, head }
+  }
+}
