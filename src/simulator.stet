@@ -8,6 +8,8 @@ pub type Simulator {
   phase: Micros,
   head: Cylinder = 0,
   busy_until: Micros = 0,
+  // The place on the cylinder that comes under the head at `busy_until`.
+  next_slot: Int = 0,
 }
 
 pub table Refusal | message: LogLine {
@@ -33,11 +35,16 @@ pub fn Simulator.serve(edit self, request: Request) -> Completion {
   block_start = slot * turn_micros / slots
   block_end = (slot + 1) * turn_micros / slots
   angle_after_seek = started % turn_micros + seek + @phase
-  rotation = (block_start - angle_after_seek).floor_mod(turn_micros)
+  angle_to_go = (block_start - angle_after_seek).floor_mod(turn_micros)
+
+  // On a dense disk several blocks share an angle, and the head may be past this one already.
+  has_just_passed = angle_to_go == 0 and started == @busy_until and seek == 0 and slot < @next_slot
+  rotation = if has_just_passed { turn_micros } else { angle_to_go }
 
   took = seek + rotation + block_end - block_start
   @busy_until = started.checked_add(took) else fail Refusal.clock_overflow
   @head = cylinder
+  @next_slot = (slot + 1) % slots
   Completion { id: request.id, took, head: cylinder }
 }
 
