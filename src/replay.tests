@@ -63,6 +63,20 @@ test "a waiting read also waits for a later write of its block" {
   expect run(accesses, geometry, each(Policy.all)).outcomes[1] == outcome(:one(:a), 300)
 }
 
+test "reads that are released in the same microsecond keep the trace's order"
+    with Halves = halves(Habits { times: [100, 0, 10, 10] }, steady(300)) {
+  accesses = [access(0, :write, 5), access(0, :write, 6), access(1, :read, 6), access(2, :read, 5)]
+  expect run(accesses, geometry, each(Policy.all)).outcomes[2..]
+    == [outcome(:one(:a), 110), outcome(:one(:a), 120)]
+}
+
+test "a released read may go to any half that completes the write in that microsecond"
+    with Halves = halves(Habits { times: [100, 0, 10] }, steady(100)) {
+  // Both halves complete the write at 100, and by then it's a's turn again.
+  accesses = [access(0, :read, 7), access(0, :write, 5), access(1, :read, 5), access(2, :read, 8)]
+  expect run(accesses, geometry, :alternating).outcomes[2] == outcome(:one(:a), 110)
+}
+
 test "a waiting read doesn't hold up a read of another block" {
   accesses = [access(0, :write, 5), access(10, :read, 5), access(20, :read, 6)]
   expect run(accesses, geometry, :predictive).outcomes[2] == outcome(:one(:a), 200)
