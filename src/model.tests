@@ -20,7 +20,7 @@ type Model {
   outcomes: List<Outcome?>,
   last_reader: Int = 1,
   waiting: List<Int> = [],
-  ever_held: Set<Int> = Set(),
+  held_reads: Int = 0,
 }
 
 // The disks have 100 cylinders.
@@ -47,20 +47,24 @@ pub fn run(trace: [Access], policy: Policy, a: Habits, b: Habits) -> Expected {
     now += 1
   }
 
-  Expected { outcomes: model.outcomes, held_reads: model.ever_held.size }
+  Expected { outcomes: model.outcomes, held_reads: model.held_reads }
 }
 
 fn Disk.is_finishing(self) -> Bool {
   not @queue.is_empty() and @worked == @habits.times[@served % @habits.times.size]
 }
 
+// Does all that can be done at this moment. A completion always goes first, and then the earliest
+// read that can.
 fn Model.settle(edit self, now: Int) {
-  while @disks.any(disk => disk.is_finishing()) {
-    for side in 0..2 {
-      if @disks[side].is_finishing() { @finish(side, now) }
+  loop {
+    if @disks.find_where(disk => disk.is_finishing()) is some(side) {
+      @finish(side, now)
+    } else if @waiting.find_where(index => not @allowed_sides(index).is_empty()) is some(place) {
+      @route(@waiting.remove(place))
+    } else {
+      return
     }
-
-    for index in replace(edit @waiting, []) { @route(index) }
   }
 }
 
@@ -77,17 +81,21 @@ fn Model.finish(edit self, side: Int, now: Int) {
   }
 }
 
-fn Model.route(edit self, index: Int) {
+// The half whose turn it is comes first.
+fn Model.allowed_sides(self, index: Int) -> List<Int> {
   block = @trace[index].block
-  allowed = [1 - @last_reader, @last_reader].filter(side => {
+  [1 - @last_reader, @last_reader].filter(side => {
     @disks[side].queue.all(
       queued => @trace[queued].operation is :read or @trace[queued].block != block
     )
   })
+}
 
+fn Model.route(edit self, index: Int) {
+  allowed = @allowed_sides(index)
   side = allowed.min_by(side => if @policy is :predictive { @cost(side, index) } else { 0 }) else {
     @waiting.push(index)
-    @ever_held.add(index)
+    @held_reads += 1
     return
   }
 

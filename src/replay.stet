@@ -153,7 +153,7 @@ fn Replay.advance(edit self, until: Micros) {
   claim if succeeds { @has_recorded_calls(old self) and @now == until }
 
   // Whatever is still queued completes later.
-  claim if succeeds { @a.is_done_until(until) and @b.is_done_until(until) }
+  claim if succeeds { @is_done_until(until) }
 
   while @next_completion_time() is some(time) and time <= until {
     invariant @has_recorded_calls(old self) and @now <= until
@@ -194,8 +194,7 @@ fn Replay.next_completion_time(edit self) -> Micros? {
     if result is some(time) {
       (@a.next_finish?.at == time or @b.next_finish?.at == time)
         and @now <= time
-        and @a.is_done_until(time - 1)
-        and @b.is_done_until(time - 1)
+        and @is_done_until(time - 1)
     } else {
       @a.queue.jobs.size == 0 and @b.queue.jobs.size == 0
     }
@@ -258,7 +257,7 @@ fn Replay.release_reads(edit self, block: Block) {
 // Takes in the next access of the trace, which arrives at this moment.
 fn Replay.admit_next(edit self) {
   proved require @ledger.size < @accesses.size and @accesses[@ledger.size].arrival == @now
-  proved require @is_settled()
+  proved require @is_settled() and @is_done_until(@now)
   claim @is_settled()
   claim @has_recorded_calls(old self) and @ledger.size == old @ledger.size + 1
 
@@ -292,6 +291,9 @@ fn Replay.mirror_write(edit self, job: Job) {
 
 fn Replay.route_read(edit self, job: Job) {
   proved require job.request.operation == :read and @is_new(job)
+
+  // The queues that it's routed by hold nothing that's complete by now.
+  proved require @is_done_until(@now)
 
   // This read is sent or held, once, and no other request is.
   claim every index, access in @accesses {

@@ -17,6 +17,11 @@ spec fn Replay.is_new(self, job: Job) -> Bool {
     and @b.history.times_sent(job.request.id) == 0
 }
 
+// Whether all that's left in both queues is known to complete after this moment.
+spec fn Replay.is_done_until(self, moment: Int) -> Bool {
+  @a.is_done_until(moment) and @b.is_done_until(moment)
+}
+
 spec fn Replay.waiting_for(self, block: Block) -> [Size] { @waiting.get(block) else [] }
 
 // How many times the read at this position in the trace has been sent, or is waiting to be.
