@@ -161,34 +161,69 @@ fn Replay.advance(edit self, until: Micros) {
     decreases @completions_left()
 
     proof completions_run_out(self)
-    spec left = @completions_left()
     @now = time
-
-    // If both halves finish together, a waiting read may choose between them.
-    var written = List<Block>()
-    for half in Half.all {
-      if @complete_if_due(half) is some(request) and request.operation is :write {
-        written.push(request.block)
-      }
-    }
-
-    for done, block in written {
-      invariant @completions_left() < left
-      invariant @has_placed_all([]) and @holds_only_what_it_must(written[done..])
-      invariant @has_recorded_calls(old self)
-
-      @release_reads(block)
-    }
+    @settle()
   }
 
   @now = until
 }
+
+// Handles this moment's completions, and routes the reads that they release in the trace's order. A
+// request may take no time, so a completion can fall due after any step, and it always goes first.
+fn Replay.settle(edit self) {
+  proved require @is_settled() and @is_completion_due()
+  claim @ledger.size == old @ledger.size and @now == old @now
+  claim if succeeds { @is_settled() and @has_recorded_calls(old self) }
+  claim if succeeds { @completions_left() < (old self).completions_left() }
+
+  var released = Heap<Size>()
+  loop {
+    invariant @has_recorded_calls(old self) and @ledger.size == old @ledger.size
+    invariant @is_settled_but_for(released.items())
+    invariant @completions_left() <= (old self).completions_left()
+    invariant @completions_left() < (old self).completions_left() or @is_completion_due()
+    decreases (@completions_left(), released.size)
+
+    proof completions_run_out(self)
+    next = @next_completion_time()
+    prove @is_settled_but_for(released.items())
+    if next == @now {
+      @complete_if_due(:a, edit released)
+      @complete_if_due(:b, edit released)
+    } else if not released.is_empty() {
+      @route_earliest(edit released)
+    } else {
+      return
+    }
+  }
+}
+
+fn Replay.route_earliest(edit self, edit released: Heap<Size>) {
+  proved require released.size > 0
+    and @is_done_until(@now)
+    and @is_settled_but_for(released.items())
+  claim @is_settled_but_for(released.items()) and released.size == old released.size - 1
+  claim @has_recorded_calls(old self) and @completions_left() == (old self).completions_left()
+
+  index = released.pop(is_earlier) else panic("a read has been released")
+  prove every wanted: Int {
+    (old released).items().count(held => held == wanted)
+      == released.items().count(held => held == wanted) + if wanted == index { 1 } else { 0 }
+  }
+
+  // This read is in hand, so it hasn't been sent.
+  prove @copies_of_read(index, @accesses[index].block) == 0
+  @route_read(@job(index))
+}
+
+fn is_earlier(index: Size, other: Size) -> Bool { index < other }
 
 // Returns none if both halves are idle.
 fn Replay.next_completion_time(edit self) -> Micros? {
   claim @a.history.requests == old @a.history.requests
     and @b.history.requests == old @b.history.requests
   claim identical(@a.queue, old @a.queue) and identical(@b.queue, old @b.queue)
+  claim if (old self).is_completion_due() { @is_completion_due() }
   claim if succeeds { @has_recorded_calls(old self) }
   claim if succeeds {
     if result is some(time) {
@@ -204,53 +239,35 @@ fn Replay.next_completion_time(edit self) -> Micros? {
   Half.all.filter_map(half => @side(half).next_finish?.at).min()
 }
 
-// Returns the request that the half completes at this moment, if there is one.
-fn Replay.complete_if_due(edit self, half: Half) -> Request? {
-  proved require @has_placed_all([])
+// Records the request that the half completes at this moment, if there is one. The reads that were
+// waiting for that move to `released`.
+fn Replay.complete_if_due(edit self, half: Half, edit released: Heap<Size>) {
+  proved require @is_settled_but_for(released.items())
+  claim @is_settled_but_for(released.items())
   claim @a.history == old @a.history
     and @b.history == old @b.history
     and @ledger.size == old @ledger.size
 
-  claim (result is not none) == ((old self).side(half).next_finish?.at == @now)
-  claim @completions_left() == (old self).completions_left() - if result is none { 0 } else { 1 }
+  claim @completions_left()
+    == (old self).completions_left()
+      - if (old self).side(half).next_finish?.at == @now { 1 } else { 0 }
+  claim identical(@side(half.other()), (old self).side(half.other()))
 
-  // Only the completion of a write can end a wait, and only for its own block.
-  claim every block: Block {
-    if (old self).must_wait(block) and not @must_wait(block) {
-      result is some(request) and request.operation == :write and request.block == block
-    }
-  }
-
-  request = try @side(half).complete_if_due(@now)
+  request = @side(half).complete_if_due(@now) else return
   @ledger[request.id - 1].complete(half, @now)
-  request
-}
+  if request.operation is :read or not @side(half).queue.is_up_to_date(request.block) { return }
 
-// Routes the reads that were waiting for this block, in the trace's order, if a half may serve
-// them.
-fn Replay.release_reads(edit self, block: Block) {
-  proved require @has_placed_all([])
-  claim @completions_left() == (old self).completions_left()
-  claim @has_recorded_calls(old self) and @has_placed_all([])
-  claim @has_released(block, old self)
-
-  if not @a.queue.is_up_to_date(block) and not @b.queue.is_up_to_date(block) { return }
-  reads = @waiting.swap_remove(block) else return
+  reads = @waiting.swap_remove(request.block) else return
   for done, index in reads {
-    invariant @has_placed_all(reads[done..])
-      and @completions_left() == (old self).completions_left()
-    invariant @has_released(block, old self)
-    invariant @has_recorded_calls(old self)
-
-    // This read is in hand, so it hasn't been sent.
-    prove @copies_of_read(index, block) == 0 by {
-      prove index < @ledger.size
-        and @accesses[index].operation == :read
-        and @accesses[index].block == block
-      prove reads[done..].count(held => held == index) >= 1
+    invariant every wanted: Int {
+      released.items().count(held => held == wanted)
+        == (old released).items().count(held => held == wanted)
+          + reads[..done].count(held => held == wanted)
     }
 
-    @route_read(@job(index))
+    invariant @are_arrived_reads(released.items())
+
+    released.push(index, is_earlier)
   }
 }
 

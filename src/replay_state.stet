@@ -22,6 +22,10 @@ spec fn Replay.is_done_until(self, moment: Int) -> Bool {
   @a.is_done_until(moment) and @b.is_done_until(moment)
 }
 
+spec fn Replay.is_completion_due(self) -> Bool {
+  @a.next_finish?.at == @now or @b.next_finish?.at == @now
+}
+
 spec fn Replay.waiting_for(self, block: Block) -> [Size] { @waiting.get(block) else [] }
 
 // How many times the read at this position in the trace has been sent, or is waiting to be.
@@ -44,23 +48,27 @@ spec fn Replay.has_placed_all(self, in_hand: [Size]) -> Bool {
   }
 }
 
-// Whether reads wait only for blocks that both halves have yet to write, apart from the blocks that
-// are about to be looked at.
-spec fn Replay.holds_only_what_it_must(self, unchecked: [Block]) -> Bool {
-  every block, _ in @waiting { @must_wait(block) or unchecked.has(block) }
-}
-
-// Whether every wait that could end has ended, apart from those for other blocks that already could
-// at `start`.
-spec fn Replay.has_released(self, block: Block, start: Replay) -> Bool {
-  every other, _ in @waiting {
-    @must_wait(other)
-      or (other != block and start.waiting.has(other) and not start.must_wait(other))
+// Whether each of these positions in the trace has a read that has arrived.
+spec fn Replay.are_arrived_reads(self, positions: [Size]) -> Bool {
+  every index in positions {
+    index < @ledger.size
+      and @accesses[index].operation == :read
+      and @accesses[index].arrival <= @now
   }
 }
 
+// Whether reads wait only for blocks that both halves have yet to write.
+spec fn Replay.holds_only_what_it_must(self) -> Bool {
+  every block, _ in @waiting { @must_wait(block) }
+}
+
+// This holds between the steps of one moment's work.
+spec fn Replay.is_settled_but_for(self, released: [Size]) -> Bool {
+  @are_arrived_reads(released) and @has_placed_all(released) and @holds_only_what_it_must()
+}
+
 // This holds between one moment's work and the next.
-spec fn Replay.is_settled(self) -> Bool { @has_placed_all([]) and @holds_only_what_it_must([]) }
+spec fn Replay.is_settled(self) -> Bool { @has_placed_all([]) and @holds_only_what_it_must() }
 
 // Whether the ledger has just the completions that this half has reached, at the times it reported.
 spec fn has_completions(entries: [Progress], half: Half, side: Side) -> Bool {
