@@ -206,10 +206,6 @@ fn Replay.route_earliest(edit self, edit released: Heap<Size>) {
   claim @has_recorded_calls(old self) and @completions_left() == (old self).completions_left()
 
   index = released.pop(is_earlier) else panic("a read has been released")
-  prove every wanted: Int {
-    (old released).items().count(held => held == wanted)
-      == released.items().count(held => held == wanted) + if wanted == index { 1 } else { 0 }
-  }
 
   // This read is in hand, so it hasn't been sent.
   prove @copies_of_read(index, @accesses[index].block) == 0
