@@ -72,6 +72,21 @@ expect_failure ./missing "couldn't start: no such file or folder"
 echo 'sleep 60 & echo $! > "$2.pid"; wait' | simulator hangs
 expect_failure ./hangs 'kept us waiting for 1s (see --timeout)' 1s
 
+# A balancer that's suspended for longer than the time limit doesn't blame a simulator for that.
+simulator suspends <<'END'
+while read -r id _; do
+  if [ "$2" = a ] && mkdir suspended 2> /dev/null; then
+    sleep 0.2
+    kill -STOP "$(cat balancer.pid)"
+    (sleep 4; kill -CONT "$(cat balancer.pid)") &
+  fi
+  echo "$id 100 0"
+done
+END
+expect_exit 0 sh -c 'echo $$ > balancer.pid; exec "$@"' sh \
+  "$PROGRAM" replay trace --simulator ./suspends --timeout 3s
+expect_rows 'both 100 both 100' 'a 100 a 100' 'b 100 b 100' 'a 100 a 100'
+
 # The very last simulator, which is the alternating policy's half b, answers well and then fails.
 simulator fails_last <<'END'
 while read -r id _; do echo "$id 100 0"; done
