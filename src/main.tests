@@ -1,7 +1,8 @@
 // These tests run the real main on a simulated machine.
-import exec { Script, Scripts }
+import exec { Script, ScriptStep, Scripts }
 import json
-import server/scenarios { CommandResult, becomes_true, run_command, start_command }
+import tasks
+import server/scenarios { CommandResult, becomes_true, main_host, run_command, start_command }
 
 const sample = "0 write 5000\n100 read 5000\n20000 read 9000000\n40000 read 9000500\n"
 
@@ -94,6 +95,44 @@ test "there's no report if a simulator fails" with scenarios {
     Exec.register("mine", Script { code: 3 })
     expect run_command("replay sample --simulator mine")
       == CommandResult { exit_code: 1, stderr: "mirror: half a exited with code 3\n" }
+  })
+}
+
+type Tenths = Int where 0 <= it <= 300
+data Suspension { after: Tenths, lasts: Tenths }
+type Suspensions = List<Suspension> where it.size <= 3
+
+// The simulators take 6 s of the 10 s that they may, to answer and again to exit.
+test "a simulator is blamed if it hangs, and never for time that the balancer was suspended" (
+  suspensions: Suspensions,
+) with scenarios {
+  hangs = each(false, true)
+  with_tool(() => {
+    steps: List<ScriptStep> = [
+      :read_until("write 5\n"),
+      :sleep(if hangs { 1h } else { 6s }),
+      :stdout("1 100 0\n"),
+      :read_to_end,
+      :sleep(6s),
+    ]
+
+    Exec.register("mine", Script { steps })
+    process =
+      start_command("replay - --summary --simulator mine --timeout 10s", piped_input: "0 write 5\n")
+    for suspension in suspensions {
+      expect tasks.sleep(100ms * suspension.after) == :woke
+      main_host().pause(100ms * suspension.lasts)
+      expect tasks.sleep(100ms * suspension.lasts) == :woke
+    }
+
+    if hangs {
+      expect process.wait_for_exit(11s) == 1 and process.stdout() == ""
+      expect process.stderr() == "mirror: half a kept us waiting for 10s (see --timeout)\n"
+    } else {
+      exit_code = process.wait_for_exit(25s)
+      expect process.stderr() == ""
+      expect exit_code == 0 and process.stdout().starts_with("0 reads, 1 write")
+    }
   })
 }
 
