@@ -9,6 +9,10 @@ import ./protocol { Completion, Half, HalfFailed, Halves, Request }
 // A completion is three numbers, so a line of this length isn't one.
 const max_line_bytes = 4_096
 
+// The time limit is waited out in this many parts. The clock keeps going while the balancer is
+// suspended, as by Ctrl-Z, but however long that lasts, it then uses up only one of them.
+const timeout_parts = 10
+
 type Link {
   lines: streams.LineReader = streams.LineReader.new_fail_fast(max_line_bytes),
   // Requests that have been sent and whose completions haven't been read.
@@ -86,13 +90,18 @@ fn Processes.link(self, half: Half) -> edit Link {
 // Feeds and reads both halves until this one is ready or at fault. Only this one's time is limited,
 // since the other may rightly be idle.
 fn Processes.wait_until(edit self, half: Half, is_ready: fn(Link) -> Bool) {
-  @running.set_time_limit(half, @timeout)
-  while not is_ready(@link(half)) and @link(half).fault is none and not tasks.is_canceled() {
-    @running.wait()
-    while @running.next() is some(event) { @handle(event) }
+  for _ in 0..timeout_parts {
+    tasks.limit_waits(@timeout / timeout_parts, () => {
+      while not is_ready(@link(half)) and @link(half).fault is none and not tasks.is_canceled() {
+        @running.wait()
+        while @running.next() is some(event) { @handle(event) }
+      }
+    })
+
+    if is_ready(@link(half)) or @link(half).fault is not none or tasks.is_canceled() { return }
   }
 
-  @running.set_time_limit(half, forever)
+  @link(half).fault = "kept us waiting for {@timeout} (see --timeout)"
 }
 
 fn Processes.handle(edit self, take event: children.Event<Half>) {
@@ -101,7 +110,7 @@ fn Processes.handle(edit self, take event: children.Event<Half>) {
     :exited(half, result) => {
       edit link = @link(half)
       link.has_exited = true
-      if link.fault is none { link.fault = exit_fault(result.status, @timeout) }
+      if link.fault is none { link.fault = exit_fault(result.status) }
       if link.fault is none { link.check_nothing_is_left() }
     }
     :error(_, _) | :writable(_) => {}
@@ -134,15 +143,14 @@ fn Link.next_line(edit self, edit bytes: List<u8>, ended: Bool) -> Bool {
   }
 }
 
-fn exit_fault(status: exec.ExitStatus, timeout: Duration) -> Text? {
+fn exit_fault(status: exec.ExitStatus) -> Text? {
   match status {
     :exited(0) => none
     :exited(code) => "exited with code {code}"
     :killed(signal) => "was killed by signal {signal}"
-    :timed_out => "kept us waiting for {timeout} (see --timeout)"
     :not_runnable => "couldn't start: it isn't a program"
     :failed(cause) => "couldn't start: {cause}"
     :needs_terminal => "needed the terminal"
-    :too_large | :canceled => "was stopped"
+    :timed_out | :too_large | :canceled => "was stopped"
   }
 }
