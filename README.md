@@ -66,7 +66,9 @@ sent, TOOK is the microseconds spent serving it (not queued), and CYLINDER is wh
   half reported, and a write's has the later of the two halves' times. No latency is negative.
 - A request leaves its half's queue only on its own completion, when the clock shows the reported
   time. The clock never skips a completion, and the loop that advances it can't go on forever.
-- A read is held only while both halves owe a write of its block.
+- A read is held only while both halves owe a write of its block. That puts no limit on its wait,
+  since later writes count too.
+- When a read is routed, neither queue still holds a request that's complete by that microsecond.
 - If both halves may serve a read, the predictive policy takes the one with the lower cost, as
   worked out above from its queue length and predicted head. A tie, and the alternating policy, go
   to the half whose turn it is, and sending a read gives the turn to the other half.
@@ -86,17 +88,17 @@ handed to the report. They take a simulator's word for its times and its head. T
 a panic, such as an overflow.
 
 **Checked on every run**
-- A simulator answers each request once, in order, with a cylinder that exists, within the time
-  limit, and exits with 0. Otherwise the program stops with no report.
+- A simulator answers each request once, in order, with a cylinder that exists, never keeps the
+  balancer waiting past the time limit, and exits with 0. Otherwise the program stops with no report.
 
 **Only tested**
 - The replay as a whole, against a slow model, on generated traces and with heads that end up
-  anywhere. That also covers the count of held reads, the order of events within one microsecond,
-  and that nothing but a read changes whose turn it is.
+  anywhere. That also covers the count of held reads, that reads which are released together keep
+  the trace's order, and that nothing but a read changes whose turn it is.
 - The numbers in the seek formula, and the cost of a typical request.
 - The report's text: its line for each request, the split, the statistics and the comparison.
 - Reading a trace's lines, the log, the exit codes and the built-in simulator.
 - Starting the simulators with the right arguments, the pipes to them, and noticing that either one
-  has died, hung or written something that isn't a completion.
-- Traces of a million requests. They take from 2 to 30 seconds and under 250 MB. A light load is
-  the slowest, since each request is then a round trip to a simulator.
+  has died, hung or written something that isn't a completion, even if the balancer is suspended.
+- Traces of a million requests. They take a few seconds and under 250 MB. A light load can take a
+  minute or more, since each request is then a round trip to a simulator.
