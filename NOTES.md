@@ -1,35 +1,32 @@
 # Notes
 
 ## Open questions
-- **Should a waiting read also wait for a write that comes after it in the trace?** SPEC.md says that
-  a block whose write is in flight is read only from a half that has finished that write, and makes
-  no exception, so it does. The price is that a block which is rewritten without a break keeps its
-  readers waiting until the first break, even if the disks keep up. With two writes of one block
-  always in flight for a minute, each takes 12 ms, and a read takes the whole minute. There are two
-  other ways. A read could wait only for the writes before it in the trace, but it could then reach
-  a half that owes a later one. Or later writes could wait for the read, which would slow them, and
-  SPEC.md has only reads wait.
-- **Should the prediction learn a custom simulator's speed?** It uses the built-in disk's speeds,
-  even with `--simulator`, since SPEC.md names only queue length and head position. So if half a
-  takes 0.1 ms and half b 9 ms, a light load is still split evenly, and does no better than
-  alternating. The other way is to price a queue by the times that its half has reported.
-- **Is the time real or simulated?** SPEC.md doesn't say. It's simulated, so that a comparison
-  repeats exactly and doesn't depend on the machine's load.
+There are none.
 
 ## Rules that must always hold
-1. I never read stale data: a read goes only to a half that has completed every write of that block
-   so far, and waits if neither has.
-2. Each read in my trace has exactly one completion in the report.
+1. No block of a read is stale, however the read and the writes overlap: a read goes only to a half
+   that has completed every write so far that shares a block with it. It waits only while both
+   halves owe such a write.
+2. Each read in my trace is served whole by one half, and has exactly one completion in the report.
 3. Each write goes to both halves, and is done only when both have completed it.
 4. A predicted seek costs the same in both directions, and is free exactly when the head stays put.
 5. Of the halves that may serve a read, the balancer picks the one predicted to serve it soonest.
 6. The comparison is fair: both policies get the same trace, fresh disks and the same rule 1.
 7. If a simulator fails or talks nonsense, I get an error and no report.
+8. The built-in disk takes exactly as long over a request as over its blocks one by one, and ends in
+   the same state.
 
 ## Other rules
-- A request covers one block, and its latency runs from its arrival, so it includes any wait for a
-  write.
-- A half's queue length includes the request that it's serving.
+- Time is simulated, so a comparison repeats exactly and doesn't depend on the machine's load.
+- A request covers 1 to 1,000,000 consecutive blocks, all on the disk, and is never split. Requests
+  that are merely adjacent share no block.
+- A request has one latency, which runs from its arrival, so it includes any wait for a write.
+- A waiting read also waits for later writes that share a block with it, and writes never wait for
+  reads. So blocks that are rewritten without a break keep their readers waiting until the first one.
+- A read counts as held once, however many writes it waits for.
+- A half's queue length includes the request that it's serving, and so does the count of further
+  blocks that makes its queue dearer.
+- The prediction uses the built-in disk's speeds, and doesn't learn a custom simulator's.
 - The alternating policy gives a read to the half that didn't get the previous one, starting with a,
   unless rule 1 forbids that. The predictive policy settles ties in the same way.
 - Within one microsecond, completions come first, then the reads that they release, and then
@@ -41,6 +38,9 @@
 - A trace's lines end with LF or CR LF. A CR alone ends neither a line nor a comment.
 - `--timeout` runs only while the balancer is waiting for that half. A suspension of the balancer,
   as by Ctrl-Z, uses up at most a tenth of it, however long it lasts.
+- A request of one block is sent, logged and reported in the same way whether or not its line gives
+  the count. A single request of several blocks, even a write, adds the report's column and rows
+  about blocks.
 - Percentiles are by nearest rank, and means are rounded to the microsecond.
 - A held read is logged twice: when it's held, and when it's routed. If standard error can't be
   written, the log is lost and the run carries on.
