@@ -5,6 +5,12 @@ pub type Micros = Int where 0 <= it
 
 pub type Block = Int where 0 <= it
 
+// How many blocks a request may cover.
+pub type BlockCount = Int where 1 <= it <= 1_000_000
+
+// `count` consecutive blocks, from `block` on.
+pub data Span { block: Block, count: BlockCount }
+
 // These two limits keep every block's number within 64 bits.
 pub type Count = Int where 1 <= it <= 1_000_000_000
 pub type Cylinder = Int where 0 <= it < 1_000_000_000
@@ -32,6 +38,16 @@ pub fn Geometry.cylinder_of(self, block: Block) -> Cylinder? {
 
   cylinder = block / @blocks_per_cylinder
   if cylinder < @cylinders { cylinder } else { none }
+}
+
+// The cylinder of the span's last block. Returns none if the span runs past the end of the disk.
+pub fn Geometry.last_cylinder_of(self, span: Span) -> Cylinder? {
+  claim (result is none) == (span.block + span.count > @cylinders * @blocks_per_cylinder)
+  claim if result is some(found) {
+    found * @blocks_per_cylinder < span.block + span.count <= (found + 1) * @blocks_per_cylinder
+  }
+
+  @cylinder_of(try span.block.checked_add(span.count - 1))
 }
 
 // An arm accelerates for much of a seek, so the time grows with the square root of the distance.

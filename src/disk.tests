@@ -7,6 +7,14 @@ test "blocks fill one cylinder after another" {
   expect geometry.cylinder_of(10_000_000) is none
 }
 
+test "a span may end on the disk's last block, and no later" {
+  expect geometry.last_cylinder_of(Span { block: 992, count: 8 }) == 0
+  expect geometry.last_cylinder_of(Span { block: 993, count: 8 }) == 1
+  expect geometry.last_cylinder_of(Span { block: 9_999_992, count: 8 }) == 9_999
+  expect geometry.last_cylinder_of(Span { block: 9_999_993, count: 8 }) is none
+  expect geometry.last_cylinder_of(Span { block: Int.max_value(), count: 8 }) is none
+}
+
 test "seek times follow a square root" {
   expect geometry.seek_micros(7, 7) == 0
   expect geometry.seek_micros(7, 8) == 1_090

@@ -38,6 +38,20 @@ test "the simulator stops at a bad request" with scenarios {
   })
 }
 
+test "the simulator serves requests of several blocks, up to the end of the disk" with scenarios {
+  with_tool(() => {
+    input = "1 0 read 2500000 8\n2 0 write 2500998 4\n3 0 read 2501002\n4 100000 read 0 1000000\n"
+    expect run_command("disk", input)
+      == CommandResult { stdout: "1 6048 2500\n2 11964 2501\n3 6 2501\n4 12002000 999\n" }
+    expect run_command("disk --cylinders 1", input: "1 0 read 992 8\n2 0 read 993 8\n")
+      == CommandResult {
+        exit_code: 2,
+        stdout: "1 6000 0\n",
+        stderr: "mirror disk: line 2: the request runs past the end of the disk\n",
+      }
+  })
+}
+
 // The latencies were worked out by hand.
 test "a replay reports each request, and then the summary" with scenarios {
   with_tool(() => {

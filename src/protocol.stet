@@ -1,5 +1,5 @@
 // What the balancer and a simulator say to each other, and the lines that carry it.
-import ./disk { Block, Cylinder, Micros }
+import ./disk { Block, BlockCount, Cylinder, Micros, Span }
 
 pub type Half = a | b
 pub type Operation = read | write
@@ -11,7 +11,15 @@ pub fn Half.other(self) -> Half {
 }
 
 // `id` is the request's position in the trace, counting from 1.
-pub data Request { id: Int, sent: Micros, operation: Operation, block: Block }
+pub data Request {
+  id: Int,
+  sent: Micros,
+  operation: Operation,
+  block: Block,
+  count: BlockCount = 1,
+}
+
+pub fn Request.span(self) -> Span { Span { block: @block, count: @count } }
 
 // `took` leaves out the time that the request spent in the queue.
 pub data Completion { id: Int, took: Micros, head: Cylinder }
@@ -25,18 +33,34 @@ pub port Halves {
 // `reason` continues a sentence that begins with the half's name.
 pub data HalfFailed { half: Half, reason: Text }
 
-pub fn Request.line(self) -> Text { "{@id} {@sent} {@operation.name} {@block}\n" }
+// A count of 1 is left out, for the simulators that know only requests of one block.
+pub fn Request.line(self) -> Text {
+  if @count == 1 {
+    "{@id} {@sent} {@operation.name} {@block}\n"
+  } else {
+    "{@id} {@sent} {@operation.name} {@block} {@count}\n"
+  }
+}
 
 pub fn Completion.line(self) -> Text { "{@id} {@took} {@head}\n" }
 
 pub fn parse_request(line: [u8]) -> Request? {
-  [id, sent, operation, block] = (try line.utf8()).words().list() else return none
+  words = (try line.utf8()).words().list()
+  if words.size > 5 { return none }
+  [id, sent, operation, block, ..] = words else return none
   Request {
     id: try id.parse_digits(10),
     sent: try sent.parse_digits(10),
     operation: try Operation.from_name(operation),
     block: try block.parse_digits(10),
+    count: try parse_count(words.get(4)),
   }
+}
+
+// Reads the last field of a request's line, which is 1 if it's left out.
+pub fn parse_count(field: Str?) -> BlockCount? {
+  digits = field else return 1
+  BlockCount.of(try digits.parse_digits(10))
 }
 
 pub fn parse_completion(line: [u8]) -> Completion? {

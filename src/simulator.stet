@@ -13,8 +13,9 @@ pub type Simulator {
 }
 
 pub table Refusal | message: LogLine {
-  malformed       | "expected ID TIME read|write BLOCK"
+  malformed       | "expected ID TIME read|write BLOCK [COUNT], with a count from 1 to 1,000,000"
   no_such_block   | "the block is past the end of the disk"
+  runs_past_end   | "the request runs past the end of the disk"
   clock_overflow  | "the time is too large"
 }
 
@@ -23,17 +24,19 @@ pub fn Simulator.new(geometry: Geometry, half: Half) -> Simulator {
   Simulator { geometry, phase: if half is :a { 0 } else { turn_micros / 2 } }
 }
 
-// Seeks, waits for the block to come round, and passes over it.
+// Seeks, waits for the first block to come round, and passes over all of them.
 pub fn Simulator.serve(edit self, request: Request) -> Completion {
   cylinder = @geometry.cylinder_of(request.block) else fail Refusal.no_such_block
+  last_cylinder = @geometry.last_cylinder_of(request.span()) else fail Refusal.runs_past_end
   started = max(request.sent, @busy_until)
   seek = @geometry.seek_micros(@head, cylinder)
 
   // Angles are measured in the time that the platter takes to turn through them.
   slots = @geometry.blocks_per_cylinder
   slot = request.block % slots
+  last_slot = (request.block + request.count - 1) % slots
   block_start = slot * turn_micros / slots
-  block_end = (slot + 1) * turn_micros / slots
+  last_block_end = (last_slot + 1) * turn_micros / slots
   angle_after_seek = started % turn_micros + seek + @phase
   angle_to_go = (block_start - angle_after_seek).floor_mod(turn_micros)
 
@@ -41,11 +44,18 @@ pub fn Simulator.serve(edit self, request: Request) -> Completion {
   has_just_passed = angle_to_go == 0 and started == @busy_until and seek == 0 and slot < @next_slot
   rotation = if has_just_passed { turn_micros } else { angle_to_go }
 
-  took = seek + rotation + block_end - block_start
+  crossings = (last_cylinder - cylinder) * micros_per_cylinder(@geometry)
+  took = seek + rotation + crossings + last_block_end - block_start
   @busy_until = started.checked_add(took) else fail Refusal.clock_overflow
-  @head = cylinder
-  @next_slot = (slot + 1) % slots
-  Completion { id: request.id, took, head: cylinder }
+  @head = last_cylinder
+  @next_slot = (last_slot + 1) % slots
+  Completion { id: request.id, took, head: last_cylinder }
+}
+
+// From the start of one cylinder to the start of the next: a turn to pass over it, and then a seek
+// that takes whole turns, since every cylinder begins at the same angle.
+fn micros_per_cylinder(geometry: Geometry) -> Micros {
+  turn_micros + geometry.seek_micros(0, 1).round_up(turn_micros)
 }
 
 // Returns the line that answers a request's line.

@@ -41,6 +41,11 @@ test "a request that can't be served is refused" {
   expect simulator.answer("hello") fails :malformed
   expect simulator.answer("1 0 read 10000000") fails :no_such_block
   expect simulator.answer("1 9223372036854775807 read 0") fails :clock_overflow
+  expect simulator.answer("1 0 read 5 0") fails :malformed
+  expect simulator.answer("1 0 read 5 1000001") fails :malformed
+  expect simulator.answer("1 0 read 9999993 8") fails :runs_past_end
+  expect simulator.answer("1 0 read 9223372036854775807 8") fails :no_such_block
+  expect simulator.answer("1 9223372036854000000 read 0 1000000") fails :clock_overflow
 }
 
 test "a request takes its seek and under two turns" (
@@ -95,4 +100,50 @@ test "each request is served the next time that its block comes round" (
     request = Request { id: index + 1, sent, operation: :read, block: head * per_turn + slot }
     expect simulator.serve(request) == Completion { id: index + 1, took: done - started, head }
   }
+}
+
+// On the smallest disks, a seek to the next cylinder takes more than a turn.
+type Tiny = Int where 1 <= it <= 5
+type Short = Int where 1 <= it <= 40
+data Sweep { gap: Few, gap_unit: GapUnit, cylinder: Few, before_edge: Few, count: Short }
+
+// Sends the blocks at one moment, as a request each, and adds up their times.
+fn Simulator.serve_one_by_one(edit self, request: Request) -> Completion {
+  var took = 0
+  for block in request.block..request.block + request.count {
+    took += @serve(Request { ..request, block, count: 1 }).took
+  }
+
+  Completion { id: request.id, took, head: @head }
+}
+
+test "a request takes as long as its blocks one by one, and leaves the disk in the same state" (
+  any_shape: Geometry,
+  tiny: Tiny,
+  half: Half,
+  sweeps: List<Sweep>,
+) {
+  shape = Geometry {
+    cylinders: each(any_shape.cylinders, tiny),
+    blocks_per_cylinder: each(any_shape.blocks_per_cylinder, tiny, 7, 16_065),
+  }
+
+  var whole = Simulator.new(shape, half), in_pieces = Simulator.new(shape, half), sent = 0
+  for sweep in sweeps {
+    sent += sweep.gap * sweep.gap_unit.micros
+    block =
+      (sweep.cylinder * shape.blocks_per_cylinder - sweep.before_edge).floor_mod(shape.blocks())
+    count = min(sweep.count, shape.blocks() - block)
+    request = Request { id: 1, sent, operation: :read, block, count }
+    expect whole.serve(request) == in_pieces.serve_one_by_one(request)
+    expect whole == in_pieces
+  }
+}
+
+test "so does the longest request" {
+  shape = Geometry { cylinders: 2_000_000, blocks_per_cylinder: each(1, 1_000, 16_065) }
+  var whole = Simulator.new(shape, :b), in_pieces = Simulator.new(shape, :b)
+  request = Request { id: 1, sent: 17, operation: :write, block: 123, count: 1_000_000 }
+  expect whole.serve(request) == in_pieces.serve_one_by_one(request)
+  expect whole == in_pieces
 }
