@@ -11,6 +11,9 @@ pub type BlockCount = Int where 1 <= it <= 1_000_000
 // `count` consecutive blocks, from `block` on.
 pub data Span { block: Block, count: BlockCount }
 
+// The block just after the span.
+pub fn Span.end(self) -> Int { @block + @count }
+
 // These two limits keep every block's number within 64 bits.
 pub type Count = Int where 1 <= it <= 1_000_000_000
 pub type Cylinder = Int where 0 <= it < 1_000_000_000
