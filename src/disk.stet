@@ -14,6 +14,11 @@ pub data Span { block: Block, count: BlockCount }
 // The block just after the span.
 pub fn Span.end(self) -> Int { @block + @count }
 
+// Whether they share a block. Spans that are merely adjacent don't.
+pub spec fn Span.overlaps(self, other: Span) -> Bool {
+  @block < other.block + other.count and other.block < @block + @count
+}
+
 // These two limits keep every block's number within 64 bits.
 pub type Count = Int where 1 <= it <= 1_000_000_000
 pub type Cylinder = Int where 0 <= it < 1_000_000_000

@@ -46,7 +46,7 @@ pub spec fn History.is_answered(self) -> Bool {
 pub spec fn is_from(accesses: [Access], request: Request) -> Bool {
   access = accesses.get(request.id - 1) else return false
   request.operation == access.operation
-    and request.block == access.block
+    and request.span() == access.span()
     and if access.operation == :write {
       request.sent == access.arrival
     } else {
@@ -63,15 +63,15 @@ pub spec fn History.finish_time(self, position: Int) -> Int {
   max(@requests[position].sent, @finish_time(position - 1)) + @completions[position].took
 }
 
-// Whether each read was sent only once the half had completed every write of its block that came
-// first. A write comes first if it does in the trace, on the clock or on the half's input.
+// Whether each read was sent only once the half had completed every write that overlaps it and
+// came first. A write comes first if it does in the trace, on the clock or on the half's input.
 pub spec fn History.has_no_stale_read(self) -> Bool {
   every read_at, read in @requests {
     every write_at, write in @requests {
       came_first = write.id < read.id or write.sent < read.sent or write_at < read_at
       if read.operation == :read
           and write.operation == :write
-          and write.block == read.block
+          and write.span().overlaps(read.span())
           and came_first {
         write_at < @completions.size and @finish_time(write_at) <= read.sent
       }

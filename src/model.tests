@@ -83,12 +83,20 @@ fn Model.finish(edit self, side: Int, now: Int) {
 
 // The half whose turn it is comes first.
 fn Model.allowed_sides(self, index: Int) -> List<Int> {
-  block = @trace[index].block
   [1 - @last_reader, @last_reader].filter(side => {
     @disks[side].queue.all(
-      queued => @trace[queued].operation is :read or @trace[queued].block != block
+      queued => @trace[queued].operation is :read
+        or not share_a_block(@trace[queued], @trace[index])
     )
   })
+}
+
+fn share_a_block(one: Access, other: Access) -> Bool {
+  for block in one.block..one.block + one.count {
+    if other.block <= block < other.block + other.count { return true }
+  }
+
+  false
 }
 
 fn Model.route(edit self, index: Int) {

@@ -1,20 +1,29 @@
+import ./disk { BlockCount }
 import ./protocol { Operation }
 
-fn job(operation: Operation, block: Cylinder) -> Job {
-  Job { request: Request { id: 1, sent: 0, operation, block }, cylinder: block }
+fn job(operation: Operation, block: Cylinder, count: BlockCount = 1) -> Job {
+  Job { request: Request { id: 1, sent: 0, operation, block, count }, cylinder: block }
 }
 
 test "a block is out of date until the last of its writes is complete" {
   var queue = Queue.new()
   for each_job in [job(:write, 5), job(:read, 6), job(:write, 5)] { queue.add(each_job) }
-  expect queue.is_up_to_date(6)
+  expect queue.is_up_to_date(Span { block: 6, count: 1 })
 
   for _ in 0..3 {
-    expect not queue.is_up_to_date(5)
+    expect not queue.is_up_to_date(Span { block: 5, count: 1 })
     _ = queue.complete_first(5)
   }
 
-  expect queue.is_up_to_date(5) and queue.write_counts.is_empty()
+  expect queue.is_up_to_date(Span { block: 5, count: 1 }) and queue.write_counts.is_empty()
+}
+
+test "a span is out of date if it shares any block with a write, and not if it's adjacent" {
+  var queue = Queue.new()
+  queue.add(job(:write, 5, count: 3))
+  span = Span { block: each(0..10), count: each(1..10) }
+  shares_a_block = [5, 6, 7].any(block => span.block <= block < span.block + span.count)
+  expect queue.is_up_to_date(span) == not shares_a_block
 }
 
 test "the head is predicted at the last job, or where an idle half reported it" {

@@ -2,7 +2,7 @@
 part replay_state
 
 import logging
-import ./disk { Block, Geometry, Micros }
+import ./disk { Geometry, Micros, Span }
 import ./history { fits_trace, is_from, recorded, reports_reads, reports_writes }
 import ./ledger { Outcome, Progress }
 import ./policy { Forecast, Policy, predicted_cost }
@@ -10,6 +10,7 @@ import ./protocol { Half, Halves, Request }
 import ./queue { Job }
 import ./side { Side }
 import ./trace { Access }
+import ./waiting { Waiting }
 
 // `outcomes` is in the trace's order. `held_reads` counts the reads that had to wait for a write.
 pub data Run { outcomes: List<Outcome>, held_reads: Int }
@@ -24,8 +25,7 @@ type Replay {
   turn: Half = :a,
   // One entry for each access that has arrived.
   ledger: List<Progress> = [],
-  // The positions in the trace of the reads that neither half may serve yet.
-  waiting: Map<Block, List<Size>> = Map(),
+  waiting: Waiting = Waiting.new(),
   held_reads: Int = 0,
 }
   // The clock never passes a completion that hasn't been handled.
@@ -44,11 +44,11 @@ type Replay {
   claim every request in @b.history.requests {
     request.id <= @ledger.size and request.sent <= @now and is_from(@accesses, request)
   }
-  claim every block, reads in @waiting {
+  claim every span, reads in @waiting.reads {
     every index in reads {
       index < @ledger.size
         and @accesses[index].operation == :read
-        and @accesses[index].block == block
+        and @accesses[index].span() == span
         and @accesses[index].arrival <= @now
     }
   }
@@ -115,7 +115,7 @@ pub fn run(accesses: [Access], geometry: Geometry, policy: Policy) -> Run {
 fn Replay.results(self) -> Run {
   proved require @is_settled() and @ledger.size == @accesses.size
   proved require @a.queue.jobs.size == 0 and @b.queue.jobs.size == 0
-  claim @waiting.is_empty()
+  claim @waiting.reads.is_empty()
   claim result.outcomes.size == @accesses.size
   claim reports_reads(result.outcomes, :a, @a.history)
     and reports_reads(result.outcomes, :b, @b.history)
@@ -123,7 +123,7 @@ fn Replay.results(self) -> Run {
   claim fits_trace(result.outcomes, @accesses)
 
   // No half owes a write now, so every held read has been released.
-  prove every block: Block { not @waiting.has(block) }
+  prove every span: Span { not @waiting.reads.has(span) }
 
   // Both queues are empty, so the ledger has a completion of everything that was sent.
   prove every position, request in @a.history.requests {
@@ -208,7 +208,7 @@ fn Replay.route_earliest(edit self, edit released: Heap<Size>) {
   index = released.pop(is_earlier) else panic("a read has been released")
 
   // This read is in hand, so it hasn't been sent.
-  prove @copies_of_read(index, @accesses[index].block) == 0
+  prove @copies_of_read(index) == 0
   @route_read(@job(index))
 }
 
@@ -251,9 +251,9 @@ fn Replay.complete_if_due(edit self, half: Half, edit released: Heap<Size>) {
 
   request = @side(half).complete_if_due(@now) else return
   @ledger[request.id - 1].complete(half, @now)
-  if request.operation is :read or not @side(half).queue.is_up_to_date(request.block) { return }
+  if request.operation is :read { return }
 
-  reads = @waiting.swap_remove(request.block) else return
+  reads = @waiting.release(request.span(), if half is :a { @a.queue } else { @b.queue })
   for done, index in reads {
     invariant every wanted: Int {
       released.items().count(held => held == wanted)
@@ -283,16 +283,16 @@ fn Replay.admit_next(edit self) {
 }
 
 fn Replay.job(self, index: Size) -> Job {
-  Access { operation, block, cylinder, .. } = @accesses[index]
-  Job { request: Request { id: index + 1, sent: @now, operation, block }, cylinder }
+  Access { operation, block, count, cylinder, .. } = @accesses[index]
+  Job { request: Request { id: index + 1, sent: @now, operation, block, count }, cylinder }
 }
 
 fn Replay.mirror_write(edit self, job: Job) {
   proved require job.request.operation == :write and @is_new(job) and job.request.id == @ledger.size
   claim @a.history.requests == old @a.history.requests + [job.request]
   claim @b.history.requests == old @b.history.requests + [job.request]
-  claim every block: Block {
-    if (old self).must_wait(block) { @must_wait(block) }
+  claim every span: Span {
+    if (old self).must_wait(span) { @must_wait(span) }
   }
 
   claim @has_recorded_calls(old self)
@@ -309,10 +309,9 @@ fn Replay.route_read(edit self, job: Job) {
   proved require @is_done_until(@now)
 
   // This read is sent or held, once, and no other request is.
-  claim every index, access in @accesses {
-    @copies_of_read(index, access.block)
-      == (old self).copies_of_read(index, access.block)
-        + if index == job.request.id - 1 { 1 } else { 0 }
+  claim every index in 0..@accesses.size {
+    @copies_of_read(index)
+      == (old self).copies_of_read(index) + if index == job.request.id - 1 { 1 } else { 0 }
   }
 
   claim every id: Int {
@@ -322,14 +321,14 @@ fn Replay.route_read(edit self, job: Job) {
     }
   }
 
-  claim every block: Block { @must_wait(block) == (old self).must_wait(block) }
-  claim every block, _ in @waiting { (old @waiting).has(block) or @must_wait(block) }
+  claim every span: Span { @must_wait(span) == (old self).must_wait(span) }
+  claim every span, _ in @waiting.reads { (old @waiting.reads).has(span) or @must_wait(span) }
   claim @has_recorded_calls(old self)
   claim Halves.send.calls.size <= 1
   claim @completions_left() == (old self).completions_left()
 
-  // It waits only if both halves owe a write of its block.
-  claim (Halves.send never called) == (old self).must_wait(job.request.block)
+  // It waits only if both halves owe a write that overlaps it.
+  claim (Halves.send never called) == (old self).must_wait(job.request.span())
   claim before Halves.send(half, request) {
     request == job.request and (old self).is_best_half(half, job)
   }
@@ -349,19 +348,19 @@ fn Replay.route_read(edit self, job: Job) {
     @side(half).send(half, job)
     @turn = half.other()
   } else {
-    @waiting.get_or_insert(job.request.block, []).push(job.request.id - 1)
+    @waiting.hold(job.request.span(), job.request.id - 1)
     @held_reads += 1
   }
 }
 
-spec fn Replay.must_wait(self, block: Block) -> Bool {
-  @a.queue.owes_write(block) and @b.queue.owes_write(block)
+spec fn Replay.must_wait(self, span: Span) -> Bool {
+  @a.queue.owes_write(span) and @b.queue.owes_write(span)
 }
 
 // Whether the policy should give this read to this half, going by the queues and not the forecasts.
 spec fn Replay.is_best_half(self, half: Half, job: Job) -> Bool {
-  if @side(half).queue.owes_write(job.request.block) { return false }
-  if @side(half.other()).queue.owes_write(job.request.block) { return true }
+  if @side(half).queue.owes_write(job.request.span()) { return false }
+  if @side(half.other()).queue.owes_write(job.request.span()) { return true }
   ours = @cost_on(half, job)
   theirs = @cost_on(half.other(), job)
   if @policy == :alternating or ours == theirs { half == @turn } else { ours < theirs }
@@ -374,7 +373,7 @@ spec fn Replay.cost_on(self, half: Half, job: Job) -> Int {
 }
 
 fn Replay.forecast(self, half: Half, job: Job) -> Forecast {
-  claim result.is_up_to_date == not @side(half).queue.owes_write(job.request.block)
+  claim result.is_up_to_date == not @side(half).queue.owes_write(job.request.span())
   claim result.queue_length == @side(half).queue.jobs.size
   claim result.head == @side(half).queue.predicted_head()
   claim result.cost == @cost_on(half, job)
@@ -382,7 +381,7 @@ fn Replay.forecast(self, half: Half, job: Job) -> Forecast {
   backlog = @side(half).queue
   head = backlog.predicted_head()
   Forecast {
-    is_up_to_date: backlog.is_up_to_date(job.request.block),
+    is_up_to_date: backlog.is_up_to_date(job.request.span()),
     queue_length: backlog.jobs.size,
     head,
     cost: predicted_cost(@geometry, backlog.jobs.size, head, job.cylinder),

@@ -1,3 +1,5 @@
+import random
+import ./disk { Block, BlockCount }
 import ./ledger { ServedBy }
 import ./model { Habits }
 import ./protocol { Completion, HalfFailed, Operation }
@@ -33,8 +35,8 @@ FakeHalves is Halves {
 
 with Halves = halves(steady(100), steady(300))
 
-fn access(arrival: Micros, operation: Operation, block: Block) -> Access {
-  Access { arrival, operation, block, cylinder: block / 10 }
+fn access(arrival: Micros, operation: Operation, block: Block, count: BlockCount = 1) -> Access {
+  Access { arrival, operation, block, count, cylinder: block / 10 }
 }
 
 fn outcome(served_by: ServedBy, done: Micros) -> Outcome { Outcome { served_by, done } }
@@ -80,6 +82,41 @@ test "a released read may go to any half that completes the write in that micros
 test "a waiting read doesn't hold up a read of another block" {
   accesses = [access(0, :write, 5), access(10, :read, 5), access(20, :read, 6)]
   expect run(accesses, geometry, :predictive).outcomes[2] == outcome(:one(:a), 200)
+}
+
+test "a read waits for every write that overlaps it, even a later one, and is held once" {
+  accesses = [
+    access(0, :write, 3, count: 3),
+    access(0, :write, 9, count: 4),
+    access(10, :read, 5, count: 5),
+    access(150, :write, 7),
+  ]
+
+  found = run(accesses, geometry, each(Policy.all))
+  expect found.outcomes[2] == outcome(:one(:a), 400) and found.held_reads == 1
+}
+
+test "a read that's merely adjacent to two writes doesn't wait" {
+  accesses = [
+    access(0, :write, 3, count: 2),
+    access(0, :write, 9, count: 4),
+    access(10, :read, 5, count: 4),
+  ]
+
+  expect run(accesses, geometry, each(Policy.all)).held_reads == 0
+}
+
+test "one write releases reads of different blocks in the trace's order, past one that waits on" {
+  accesses = [
+    access(0, :write, 10, count: 30),
+    access(0, :write, 20),
+    access(1, :read, 39, count: 5),
+    access(2, :read, 15, count: 6),
+    access(3, :read, 0, count: 11),
+  ]
+
+  expect run(accesses, geometry, each(Policy.all)).outcomes[2..]
+    == [outcome(:one(:a), 300), outcome(:one(:a), 500), outcome(:one(:a), 400)]
 }
 
 test "only the predictive policy keeps each head in its own region" {
@@ -138,12 +175,15 @@ test "a half that doesn't answer fails the run" {
 table Spot     | block: Block {
   first        | 0
   beside_first | 1
+  near_first   | 4
+  before_edge  | 8
   middle       | 400
   last         | 999
 }
 
 type Tick = Int where 0 <= it <= 6
-data Step { gap: Tick, operation: Operation, spot: Spot }
+type Length = Int where 1 <= it <= 12
+data Step { gap: Tick, operation: Operation, spot: Spot, count: Length? }
 
 // Searching the recorded calls is slow, so the tests that do it take short traces.
 type FewSteps = List<Step> where it.size <= 24
@@ -164,7 +204,8 @@ fn trace_of(steps: [Step]) -> List<Access> {
   var accesses = List<Access>(), now = 0
   for step in steps {
     now += step.gap / 2
-    accesses.push(access(now, step.operation, step.spot.block))
+    count = min(step.count else 1, geometry.blocks() - step.spot.block)
+    accesses.push(access(now, step.operation, step.spot.block, count))
   }
 
   accesses
@@ -195,21 +236,23 @@ test "a half has completed a block's writes before a read of it reaches that hal
       request.operation is :write or Halves.send.calls.all(call => {
         earlier = call.args.request
         earlier.operation is :read
-          or earlier.block != request.block
+          or earlier.block + earlier.count <= request.block
+          or request.block + request.count <= earlier.block
           or (completion_time(half, earlier.id) is some(time) and time <= request.sent)
       })
     }
   }
 }
 
-test "a read is served once, and a write ends with the slower half" (
+test "a read is served whole and once, and a write ends with the slower half" (
   steps: FewSteps,
   policy: Policy,
   pace_a: Pace,
   pace_b: Pace,
 ) {
   with Halves = halves(habits(pace_a), habits(pace_b)) {
-    outcomes = run(trace_of(steps), geometry, policy).outcomes
+    accesses = trace_of(steps)
+    outcomes = run(accesses, geometry, policy).outcomes
     expect outcomes.size == steps.size
     for index, step in steps {
       id = index + 1
@@ -217,6 +260,9 @@ test "a read is served once, and a write ends with the slower half" (
         Halves.send.calls.filter(call => call.args.request.id == id).map(call => call.args.half)
       done = sent_to.filter_map(half => completion_time(half, id)).max()
       expect outcomes[index].done == done
+      expect Halves.send.calls.all(
+        call => call.args.request.id != id or call.args.request.span() == accesses[index].span()
+      )
       match outcomes[index].served_by {
         :one(half) => expect step.operation is :read and sent_to == [half]
         :both => expect step.operation is :write and sent_to == [:a, :b]
@@ -231,10 +277,24 @@ test "a replay matches the slow model" (
   pace_a: Pace,
   pace_b: Pace,
 ) {
-  accesses = trace_of(steps)
-  with Halves = halves(habits(pace_a), habits(pace_b)) {
+  expect_as_model(trace_of(steps), policy, habits(pace_a), habits(pace_b))
+}
+
+// Enough different spans are queued, and waiting, to fill several leaves of a SpanSet.
+test "an overloaded replay matches the slow model" (seed: Size, policy: Policy) {
+  var rng = random.new(seed), accesses = List<Access>()
+  for index in 0..160 {
+    operation: Operation = if rng.below(2) == 0 { :read } else { :write }
+    accesses.push(access(index / 8, operation, rng.below(100), count: 1 + rng.below(12)))
+  }
+
+  expect_as_model(accesses, policy, steady(1 + rng.below(2)), steady(1 + rng.below(2)))
+}
+
+fn expect_as_model(accesses: [Access], policy: Policy, a: Habits, b: Habits) {
+  with Halves = halves(a, b) {
     found = run(accesses, geometry, policy)
-    expected = model.run(accesses, policy, habits(pace_a), habits(pace_b))
+    expected = model.run(accesses, policy, a, b)
     expect found.outcomes.map(outcome => some(outcome)) == expected.outcomes
     expect found.held_reads == expected.held_reads
   }

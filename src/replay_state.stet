@@ -26,13 +26,9 @@ spec fn Replay.is_completion_due(self) -> Bool {
   @a.next_finish?.at == @now or @b.next_finish?.at == @now
 }
 
-spec fn Replay.waiting_for(self, block: Block) -> [Size] { @waiting.get(block) else [] }
-
 // How many times the read at this position in the trace has been sent, or is waiting to be.
-spec fn Replay.copies_of_read(self, index: Int, block: Block) -> Int {
-  @a.history.times_sent(index + 1)
-    + @b.history.times_sent(index + 1)
-    + @waiting_for(block).count(held => held == index)
+spec fn Replay.copies_of_read(self, index: Int) -> Int {
+  @a.history.times_sent(index + 1) + @b.history.times_sent(index + 1) + @waiting.copies(index)
 }
 
 // Whether each write so far has gone once to each half, and each read has gone to one or is
@@ -42,7 +38,7 @@ spec fn Replay.has_placed_all(self, in_hand: [Size]) -> Bool {
     if index < @ledger.size {
       match access.operation {
         :write => @a.history.times_sent(index + 1) == 1 and @b.history.times_sent(index + 1) == 1
-        :read => @copies_of_read(index, access.block) + in_hand.count(held => held == index) == 1
+        :read => @copies_of_read(index) + in_hand.count(held => held == index) == 1
       }
     }
   }
@@ -57,9 +53,9 @@ spec fn Replay.are_arrived_reads(self, positions: [Size]) -> Bool {
   }
 }
 
-// Whether reads wait only for blocks that both halves have yet to write.
+// Whether reads wait only while both halves owe a write that overlaps them.
 spec fn Replay.holds_only_what_it_must(self) -> Bool {
-  every block, _ in @waiting { @must_wait(block) }
+  every span, _ in @waiting.reads { @must_wait(span) }
 }
 
 // This holds between the steps of one moment's work.

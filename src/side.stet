@@ -66,10 +66,10 @@ spec fn Side.can_be_next(self, completion: Completion, geometry: Geometry) -> Bo
 
 pub fn Side.new() -> Side { Side {} }
 
-// Every request reaches a half through here, and no read reaches one that owes a write of its
-// block.
+// Every request reaches a half through here, and no read reaches one that owes a write of any of
+// its blocks.
 pub fn Side.send(edit self, half: Half, job: Job) {
-  proved require job.request.operation == :write or not @queue.owes_write(job.request.block)
+  proved require job.request.operation == :write or not @queue.owes_write(job.request.span())
   proved require job.request.operation == :read or @history.all_precede(job.request)
   proved require job.request.sent >= @free_since and @history.times_sent(job.request.id) == 0
   claim before Halves.send(to, request) { to == half and request == job.request }

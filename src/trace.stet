@@ -1,9 +1,17 @@
 // Reads a trace, which has a line such as "1500 read 42" for each request.
-import ./disk { Block, Cylinder, Geometry, Micros }
+import ./disk { Block, BlockCount, Cylinder, Geometry, Micros, Span }
 import ./protocol { Operation }
 
 // One request of a trace.
-pub data Access { arrival: Micros, operation: Operation, block: Block, cylinder: Cylinder }
+pub data Access {
+  arrival: Micros,
+  operation: Operation,
+  block: Block,
+  count: BlockCount = 1,
+  cylinder: Cylinder,
+}
+
+pub fn Access.span(self) -> Span { Span { block: @block, count: @count } }
 
 pub table Problem | message: LogLine {
   wrong_shape     | "expected TIME read|write BLOCK"
