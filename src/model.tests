@@ -5,7 +5,7 @@ import ./policy { Policy }
 import ./trace { Access }
 
 // A half takes each of the `times` in turn, over and over. It leaves its head on each of the
-// `heads` in the same way, where none means the cylinder that was requested.
+// `heads` in the same way, where none means the cylinder of the request's last block.
 pub data Habits { times: List<Int>, heads: List<Int?> = [none] }
 
 pub data Expected { outcomes: List<Outcome?>, held_reads: Int }
@@ -23,7 +23,7 @@ type Model {
   held_reads: Int = 0,
 }
 
-// The disks have 100 cylinders.
+// The disks have 100 cylinders of 10 blocks.
 pub fn run(trace: [Access], policy: Policy, a: Habits, b: Habits) -> Expected {
   disks: List<Disk> = [Disk { habits: a }, Disk { habits: b }]
   var model = Model { trace, policy, disks, outcomes: trace.map(_ => none) }, now = 0
@@ -71,7 +71,8 @@ fn Model.settle(edit self, now: Int) {
 fn Model.finish(edit self, side: Int, now: Int) {
   edit disk = @disks[side]
   index = disk.queue.remove(0)
-  disk.head = disk.habits.heads[disk.served % disk.habits.heads.size] else @trace[index].cylinder
+  disk.head =
+    disk.habits.heads[disk.served % disk.habits.heads.size] else end_cylinder(@trace[index])
   disk.served += 1
   disk.worked = 0
   if @trace[index].operation is :read {
@@ -113,9 +114,12 @@ fn Model.route(edit self, index: Int) {
 
 fn Model.cost(self, side: Int, index: Int) -> Int {
   disk = @disks[side]
-  head = if disk.queue.last() is some(last) { @trace[last].cylinder } else { disk.head }
-  disk.queue.size * (seek(33) + 3_000) + seek((head - @trace[index].cylinder).abs())
+  head = if disk.queue.last() is some(last) { end_cylinder(@trace[last]) } else { disk.head }
+  transfer = disk.queue.sum(queued => @trace[queued].count - 1) * 6_000 / 10
+  disk.queue.size * (seek(33) + 3_000) + transfer + seek((head - @trace[index].cylinder).abs())
 }
+
+fn end_cylinder(access: Access) -> Int { (access.block + access.count - 1) / 10 }
 
 fn seek(distance: Int) -> Int {
   if distance == 0 { 0 } else { 1_000 + (810_000 * distance).isqrt() }

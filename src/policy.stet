@@ -1,5 +1,5 @@
 // The policies that choose which half serves a read.
-import ./disk { Cylinder, Geometry, Micros }
+import ./disk { Cylinder, Geometry, Micros, turn_micros }
 import ./protocol { Half }
 
 pub type Policy = predictive | alternating
@@ -7,30 +7,40 @@ pub type Policy = predictive | alternating
 // How one half would do with a read that's sent now.
 pub data Forecast { is_up_to_date: Bool, queue_length: Size, head: Cylinder, cost: Micros }
 
-// Predicts how long it would take a half to get its head to the `target` cylinder.
+// Predicts how long it would take a half to get its head to the `target` cylinder. `extra_blocks`
+// counts the blocks of its queued requests, apart from the first of each.
 pub fn predicted_cost(
   geometry: Geometry,
   queue_length: Size,
+  extra_blocks: Size,
   head: Cylinder,
   target: Cylinder,
 ) -> Micros {
   // A half that has anything to do first never looks free.
-  claim (result == 0) == (queue_length == 0 and head == target)
+  claim if queue_length > 0 or extra_blocks == 0 {
+    (result == 0) == (queue_length == 0 and head == target)
+  }
 
-  queue_length * geometry.typical_request_micros() + geometry.seek_micros(head, target)
+  transfer = extra_blocks * turn_micros / geometry.blocks_per_cylinder
+  queue_length * geometry.typical_request_micros() + transfer + geometry.seek_micros(head, target)
 }
 
 pub proof fn shorter_and_nearer_costs_less(
   geometry: Geometry,
   short: Size,
+  fewer_blocks: Size,
   near: Cylinder,
   long: Size,
+  more_blocks: Size,
   far: Cylinder,
   target: Cylinder,
 ) {
-  require short < long and (near - target).abs() <= (far - target).abs()
+  require short < long
+    and fewer_blocks <= more_blocks
+    and (near - target).abs() <= (far - target).abs()
 
-  claim predicted_cost(geometry, short, near, target) < predicted_cost(geometry, long, far, target)
+  claim predicted_cost(geometry, short, fewer_blocks, near, target)
+    < predicted_cost(geometry, long, more_blocks, far, target)
 }
 
 // Returns none if the read has to wait. `turn` is the half that didn't get the previous read. It

@@ -2,13 +2,19 @@ const geometry = Geometry { cylinders: 10_000, blocks_per_cylinder: 1_000 }
 
 // The forecast for a read of cylinder 0.
 fn half_with(queue_length: Size, head: Cylinder, is_up_to_date: Bool = true) -> Forecast {
-  cost = predicted_cost(geometry, queue_length, head, 0)
+  cost = predicted_cost(geometry, queue_length, 0, head, 0)
   Forecast { is_up_to_date, queue_length, head, cost }
 }
 
 test "the cost is a typical request for each one in the queue, and then the seek" {
-  expect predicted_cost(geometry, 0, 7, 7) == 0
-  expect predicted_cost(geometry, 2, 2_500, 0) == 2 * 9_195 + 5_500
+  expect predicted_cost(geometry, 0, 0, 7, 7) == 0
+  expect predicted_cost(geometry, 2, 0, 2_500, 0) == 2 * 9_195 + 5_500
+}
+
+test "the queue's further blocks cost their share of a turn, rounded down" {
+  expect predicted_cost(geometry, 1, 899, 7, 7) == 9_195 + 5_394
+  expect predicted_cost(Geometry { ..geometry, blocks_per_cylinder: 7 }, 2, 6, 7, 7)
+    == 2 * 9_195 + 5_142
 }
 
 test "the predictive policy weighs the queue against the seek" {

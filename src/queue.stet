@@ -3,7 +3,8 @@ import ./disk { Cylinder, Span }
 import ./protocol { Request }
 import ./span_set { SpanSet }
 
-pub data Job { request: Request, cylinder: Cylinder }
+// The cylinders are those of the request's first and last blocks.
+pub data Job { request: Request, cylinder: Cylinder, last_cylinder: Cylinder }
 
 fn Job.writes(self, span: Span) -> Bool { @request.operation is :write and @request.span() == span }
 
@@ -13,12 +14,16 @@ pub type Queue {
   // These two save searching the jobs, of which an overloaded half has very many.
   write_counts: Map<Span, Int> = Map(),
   write_spans: SpanSet = SpanSet.new(),
+  // How many blocks the jobs have in all, not counting the first of each.
+  pub readonly extra_blocks: Size = 0,
   // Where the half last said that its head was.
   pub readonly reported_head: Cylinder = 0,
 }
   claim every span: Span {
     (@write_counts.get(span) else 0) == @jobs.items().count(job => job.writes(span))
   }
+
+  claim @extra_blocks == @jobs.items().sum(job => job.request.count - 1)
 
 pub fn Queue.new() -> Queue {
   claim result.jobs.size == 0 and result.reported_head == 0
@@ -49,9 +54,9 @@ pub fn Queue.last_write_to_end(self, limit: Int) -> Span? { @write_spans.last_to
 // Where the head will be when the half gets to a request that's sent now.
 pub fn Queue.predicted_head(self) -> Cylinder {
   claim result
-    == if @jobs.size == 0 { @reported_head } else { @jobs.items()[@jobs.size - 1].cylinder }
+    == if @jobs.size == 0 { @reported_head } else { @jobs.items()[@jobs.size - 1].last_cylinder }
 
-  @jobs.last()?.cylinder else @reported_head
+  @jobs.last()?.last_cylinder else @reported_head
 }
 
 pub fn Queue.add(edit self, job: Job) {
@@ -65,6 +70,7 @@ pub fn Queue.add(edit self, job: Job) {
     copies += 1
   }
 
+  @extra_blocks += job.request.count - 1
   @jobs.push_back(job)
 }
 
@@ -76,6 +82,7 @@ pub fn Queue.complete_first(edit self, head: Cylinder) -> Job {
 
   job = @jobs.pop_front() else panic("the queue has a job")
   @reported_head = head
+  @extra_blocks -= job.request.count - 1
   if job.request.operation is :write {
     span = job.request.span()
     left = @write_counts[span] - 1

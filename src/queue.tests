@@ -2,7 +2,11 @@ import ./disk { BlockCount }
 import ./protocol { Operation }
 
 fn job(operation: Operation, block: Cylinder, count: BlockCount = 1) -> Job {
-  Job { request: Request { id: 1, sent: 0, operation, block, count }, cylinder: block }
+  Job {
+    request: Request { id: 1, sent: 0, operation, block, count },
+    cylinder: block,
+    last_cylinder: block + count - 1,
+  }
 }
 
 test "a block is out of date until the last of its writes is complete" {
@@ -38,4 +42,14 @@ test "the head is predicted at the last job, or where an idle half reported it" 
 
   _ = queue.complete_first(70)
   expect queue.predicted_head() == 70
+}
+
+test "a long job leaves the head on its last block, and counts until it's complete" {
+  var queue = Queue.new()
+  queue.add(job(:read, 5, count: 8))
+  queue.add(job(:write, 20, count: 3))
+  expect queue.predicted_head() == 22 and queue.extra_blocks == 7 + 2
+
+  _ = queue.complete_first(12)
+  expect queue.extra_blocks == 2
 }

@@ -283,8 +283,12 @@ fn Replay.admit_next(edit self) {
 }
 
 fn Replay.job(self, index: Size) -> Job {
-  Access { operation, block, count, cylinder, .. } = @accesses[index]
-  Job { request: Request { id: index + 1, sent: @now, operation, block, count }, cylinder }
+  Access { operation, block, count, cylinder, last_cylinder, .. } = @accesses[index]
+  Job {
+    request: Request { id: index + 1, sent: @now, operation, block, count },
+    cylinder,
+    last_cylinder,
+  }
 }
 
 fn Replay.mirror_write(edit self, job: Job) {
@@ -369,6 +373,8 @@ spec fn Replay.is_best_half(self, half: Half, job: Job) -> Bool {
 spec fn Replay.cost_on(self, half: Half, job: Job) -> Int {
   backlog = @side(half).queue
   backlog.jobs.size * @geometry.typical_request_micros()
+    + backlog.jobs.items().sum(queued => queued.request.count - 1) * 6_000
+      / @geometry.blocks_per_cylinder
     + @geometry.seek_micros(backlog.predicted_head(), job.cylinder)
 }
 
@@ -384,7 +390,7 @@ fn Replay.forecast(self, half: Half, job: Job) -> Forecast {
     is_up_to_date: backlog.is_up_to_date(job.request.span()),
     queue_length: backlog.jobs.size,
     head,
-    cost: predicted_cost(@geometry, backlog.jobs.size, head, job.cylinder),
+    cost: predicted_cost(@geometry, backlog.jobs.size, backlog.extra_blocks, head, job.cylinder),
   }
 }
 

@@ -27,7 +27,7 @@ FakeHalves is Halves {
     request = fake.inbox.pop_front() else panic("a real half would never answer")
     Habits { times, heads } = fake.habits
     took = times[fake.served % times.size]
-    head = heads[fake.served % heads.size] else (request.block / 10)
+    head = heads[fake.served % heads.size] else ((request.block + request.count - 1) / 10)
     fake.served += 1
     :completed(Completion { id: request.id, took, head })
   }
@@ -36,7 +36,14 @@ FakeHalves is Halves {
 with Halves = halves(steady(100), steady(300))
 
 fn access(arrival: Micros, operation: Operation, block: Block, count: BlockCount = 1) -> Access {
-  Access { arrival, operation, block, count, cylinder: block / 10 }
+  Access {
+    arrival,
+    operation,
+    block,
+    count,
+    cylinder: block / 10,
+    last_cylinder: (block + count - 1) / 10,
+  }
 }
 
 fn outcome(served_by: ServedBy, done: Micros) -> Outcome { Outcome { served_by, done } }
@@ -125,6 +132,18 @@ test "only the predictive policy keeps each head in its own region" {
   (policy, expected) = each((Policy.predictive, "abba"), (Policy.alternating, "abab"))
   _ = run(spaced, geometry, policy)
   expect Halves.send.calls.map(call => call.args.half.name).join("") == expected
+}
+
+test "a busy half is judged by its last block, and a read by its first" {
+  // Both queues are as dear. Half a's ends on cylinder 51, and half b's on 52.
+  (block, expected) = each((519, Half.a), (520, Half.b))
+  accesses = [
+    access(0, :read, 509, count: 2),
+    access(0, :read, 519, count: 2),
+    access(1, :read, block, count: 2),
+  ]
+
+  expect run(accesses, geometry, :predictive).outcomes[2].served_by == :one(expected)
 }
 
 test "an idle half is judged by where it said that its head was"

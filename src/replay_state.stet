@@ -13,6 +13,7 @@ spec fn Replay.is_new(self, job: Job) -> Bool {
     and job.request.id <= @ledger.size
     and is_from(@accesses, job.request)
     and job.cylinder == @accesses[job.request.id - 1].cylinder
+    and job.last_cylinder == @accesses[job.request.id - 1].last_cylinder
     and @a.history.times_sent(job.request.id) == 0
     and @b.history.times_sent(job.request.id) == 0
 }

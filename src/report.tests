@@ -1,7 +1,7 @@
 import ./ledger { Outcome }
 
 fn access(arrival: Micros, operation: Operation, block: Size) -> Access {
-  Access { arrival, operation, block, cylinder: 0 }
+  Access { arrival, operation, block, count: 1, cylinder: 0, last_cylinder: 0 }
 }
 
 fn run_of(held_reads: Int, outcomes: [(ServedBy, Micros)]) -> Run {

@@ -7,8 +7,10 @@ pub data Access {
   arrival: Micros,
   operation: Operation,
   block: Block,
-  count: BlockCount = 1,
+  count: BlockCount,
+  // Where its first and last blocks are.
   cylinder: Cylinder,
+  last_cylinder: Cylinder,
 }
 
 pub fn Access.span(self) -> Span { Span { block: @block, count: @count } }
@@ -24,10 +26,14 @@ pub table Problem | message: LogLine {
 
 pub data BadLine { line_number: Int, problem: Problem }
 
-// Whether the accesses are in order of arrival, and each names the cylinder that has its block.
+// Whether the accesses are in order of arrival, and each names the cylinders of its first and
+// last blocks.
 pub spec fn is_valid(accesses: [Access], geometry: Geometry) -> Bool {
   (every later in 1..accesses.size { accesses[later - 1].arrival <= accesses[later].arrival })
     and (every access in accesses { geometry.cylinder_of(access.block) == access.cylinder })
+    and (every access in accesses {
+      geometry.last_cylinder_of(access.span()) == access.last_cylinder
+    })
 }
 
 // A trace as far as it has been read.
@@ -64,5 +70,5 @@ fn parse_access(content: [u8], geometry: Geometry, earliest: Micros) -> Access {
   operation = Operation.from_name(name) else fail Problem.bad_operation
   block = number.parse_digits(10) else fail Problem.bad_block
   cylinder = geometry.cylinder_of(block) else fail Problem.no_such_block
-  Access { arrival, operation, block, cylinder }
+  Access { arrival, operation, block, count: 1, cylinder, last_cylinder: cylinder }
 }

@@ -6,8 +6,8 @@ fn parse(text: Str) -> List<Access> {
 
 test "comments and blank lines are skipped, and times may tie" {
   expect parse("# a trace\n\n5 write 0\n  5\tread  99 # the last block\n") == [
-    Access { arrival: 5, operation: :write, block: 0, cylinder: 0 },
-    Access { arrival: 5, operation: :read, block: 99, cylinder: 9 },
+    Access { arrival: 5, operation: :write, block: 0, count: 1, cylinder: 0, last_cylinder: 0 },
+    Access { arrival: 5, operation: :read, block: 99, count: 1, cylinder: 9, last_cylinder: 9 },
   ]
 }
 
