@@ -94,6 +94,35 @@ test "a bad trace or command line is refused before anything is started" with sc
   })
 }
 
+test "a bad count, or a request that runs off the disk, is refused" with scenarios {
+  with_tool(() => {
+    expect run_command("replay -", input: "0 read 9999992 8\n5 read 9999993 8\n") == CommandResult {
+      exit_code: 2,
+      stderr: "mirror: line 2: the request runs past the end of the disk (see --cylinders)\n",
+    }
+
+    expect run_command("replay -", input: "0 read 5 0\n") == CommandResult {
+      exit_code: 2,
+      stderr: "mirror: line 1: the count has to be a whole number, from 1 to 1,000,000\n",
+    }
+  })
+}
+
+test "a simulator is told the count only of a request of several blocks" with scenarios {
+  with_tool(() => {
+    lines = "1 0 write 5\n2 0 write 6 8\n"
+    steps: List<ScriptStep> = [
+      :stdout("1 10 0\n"),
+      :read_until(lines),
+      :stdout("2 10 0\n"),
+      :read_to_end,
+    ]
+    Exec.register("mine", Script { steps })
+    result = run_command("replay - --simulator mine", input: "0 write 5 1\n0 write 6 8\n")
+    expect result.exit_code == 0 and Exec.stdin_of(0) == lines and Exec.stdin_of(1) == lines
+  })
+}
+
 test "each policy gets a new pair of the user's simulators" with scenarios {
   with_tool(() => {
     Exec.register("mine", Script { steps: [:read_to_end] })
@@ -172,5 +201,16 @@ test "--log records each routing decision and its predicted cost" with scenarios
     expect records[1].at("b_state").text() == "ready" and records[1].at("b_queue").int() == 0
     expect records[3].at("b_head").int() == 5 and records[3].at("b_cost_us").int() == 9_535
     expect records[3].at("block").int() == 9_000_500 and records[3].at("cylinder").int() == 9_000
+  })
+}
+
+test "--log has the count of each read of several blocks, and what a long queue costs"
+    with scenarios {
+  with_tool(() => {
+    result = run_command("replay - --log", input: "0 write 998 4\n1 read 1001 8\n2 read 1002\n")
+    records = result.stderr.lines().map(line => json.parse(line))
+    expect records[..3].map(record => record.at("blocks").opt_int()) == [8, none, 8]
+    expect records[0].at("msg").text() == "read held" and records[0].at("a_head").int() == 1
+    expect records[0].at("a_cost_us").int() == 9_195 + 3 * 6
   })
 }

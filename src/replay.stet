@@ -400,9 +400,10 @@ fn log_decision(policy: Policy, job: Job, choice: Half?, on_a: Forecast, on_b: F
     ("request", job.request.id),
     ("at_us", job.request.sent),
     ("block", job.request.block),
-    ("cylinder", job.cylinder),
   ]
 
+  if job.request.count > 1 { numbers.push(("blocks", job.request.count)) }
+  numbers.push(("cylinder", job.cylinder))
   if choice is some(half) {
     fields.push(("half", "{half}"))
     numbers.push(("cost_us", if half is :a { on_a.cost } else { on_b.cost }))

@@ -1,4 +1,4 @@
-// Reads a trace, which has a line such as "1500 read 42" for each request.
+// Reads a trace, which has a line such as "1500 read 42" or "1500 read 42 8" for each request.
 import ./disk { Block, BlockCount, Cylinder, Geometry, Micros, Span }
 import ./protocol { Operation }
 
@@ -16,12 +16,14 @@ pub data Access {
 pub fn Access.span(self) -> Span { Span { block: @block, count: @count } }
 
 pub table Problem | message: LogLine {
-  wrong_shape     | "expected TIME read|write BLOCK"
+  wrong_shape     | "expected TIME read|write BLOCK [COUNT]"
   bad_time        | "the time has to be a whole number of microseconds, from 0 and below 2^63"
   out_of_order    | "the time is earlier than the previous request's"
   bad_operation   | "the operation has to be read or write"
   bad_block       | "the block has to be a whole number, from 0 and below 2^63"
   no_such_block   | "the block is past the end of the disk (see --cylinders)"
+  bad_count       | "the count has to be a whole number, from 1 to 1,000,000"
+  runs_past_end   | "the request runs past the end of the disk (see --cylinders)"
 }
 
 pub data BadLine { line_number: Int, problem: Problem }
@@ -64,11 +66,15 @@ pub fn Trace.add_line(edit self, line: [u8]) {
 
 fn parse_access(content: [u8], geometry: Geometry, earliest: Micros) -> Access {
   text = content.utf8() else fail Problem.wrong_shape
-  [time, name, number] = text.words().list() else fail Problem.wrong_shape
+  words = text.words().list()
+  if words.size > 4 { fail Problem.wrong_shape }
+  [time, name, number, ..] = words else fail Problem.wrong_shape
   arrival = time.parse_digits(10) else fail Problem.bad_time
   if arrival < earliest { fail Problem.out_of_order }
   operation = Operation.from_name(name) else fail Problem.bad_operation
   block = number.parse_digits(10) else fail Problem.bad_block
   cylinder = geometry.cylinder_of(block) else fail Problem.no_such_block
-  Access { arrival, operation, block, count: 1, cylinder, last_cylinder: cylinder }
+  count = protocol.parse_count(words.get(3)) else fail Problem.bad_count
+  last_cylinder = geometry.last_cylinder_of(Span { block, count }) else fail Problem.runs_past_end
+  Access { arrival, operation, block, count, cylinder, last_cylinder }
 }
