@@ -10,33 +10,44 @@ import ./trace { Access }
 pub data Comparison { accesses: [Access], predictive: Run, alternating: Run }
   where predictive.outcomes.size == accesses.size and alternating.outcomes.size == accesses.size
 
-const headings: List<Text> = [
-  "request", "arrival_us", "operation", "block", "half", "latency_us", "alt_half", "alt_latency_us",
-]
+const request_headings: List<Text> = ["request", "arrival_us", "operation", "block"]
+const outcome_headings: List<Text> = ["half", "latency_us", "alt_half", "alt_latency_us"]
+
+// If every request covers one block, the report leaves out the counts of blocks.
+fn Comparison.has_long_request(self) -> Bool { @accesses.any(access => access.count > 1) }
 
 // Writes a heading and a line for each request. A trace may be long, so the lines aren't kept.
 pub fn Comparison.write_requests<E>(self, add: fn([u8]) fails E) {
+  shows_blocks = @has_long_request()
+  var headings = request_headings
+  if shows_blocks { headings.push("blocks") }
+  headings.extend(outcome_headings)
+
   var widths: List<Size> = headings.map(heading => heading.size)
   for index in 0..@accesses.size {
-    for column, cell in @request_cells(index) { widths[column] = max(widths[column], cell.size) }
+    for column, cell in @request_cells(index, shows_blocks) {
+      widths[column] = max(widths[column], cell.size)
+    }
   }
 
   add(aligned(headings, widths))
-  for index in 0..@accesses.size { add(aligned(@request_cells(index), widths)) }
+  for index in 0..@accesses.size { add(aligned(@request_cells(index, shows_blocks), widths)) }
 }
 
-fn Comparison.request_cells(self, index: Size) -> List<Text> {
+fn Comparison.request_cells(self, index: Size, shows_blocks: Bool) -> List<Text> {
   access = @accesses[index]
-  [
+  var cells: List<Text> = [
     "{index + 1}",
     "{access.arrival}",
     access.operation.name,
     "{access.block}",
-    label(@predictive.outcomes[index].served_by),
-    "{@latency(@predictive, index)}",
-    label(@alternating.outcomes[index].served_by),
-    "{@latency(@alternating, index)}",
   ]
+  if shows_blocks { cells.push("{access.count}") }
+  cells.push(label(@predictive.outcomes[index].served_by))
+  cells.push("{@latency(@predictive, index)}")
+  cells.push(label(@alternating.outcomes[index].served_by))
+  cells.push("{@latency(@alternating, index)}")
+  cells
 }
 
 fn label(served_by: ServedBy) -> Text {
@@ -73,12 +84,9 @@ fn Comparison.latencies(self, run: Run, operation: Operation) -> List<Micros> {
 pub fn Comparison.summary(self) -> Text {
   reads = @accesses.count(access => access.operation is :read)
   var rows: List<List<Text>> = [["", "predictive", "alternating", "change"]]
-  for half in Half.all {
-    rows.push([
-      "reads on half {half.name}",
-      share(@predictive, half, reads),
-      share(@alternating, half, reads),
-    ])
+  rows.append(@split_rows("reads", _ => 1))
+  if @has_long_request() {
+    rows.append(@split_rows("blocks read", access => access.count))
   }
 
   rows.push(["reads held for a write", "{@predictive.held_reads}", "{@alternating.held_reads}"])
@@ -89,9 +97,23 @@ pub fn Comparison.summary(self) -> Text {
   "{counts}\n{unicode.format_table(rows, [:left, :right, :right, :right])}{@verdict()}\n"
 }
 
-fn share(run: Run, half: Half, reads: Int) -> Text {
-  served = run.outcomes.count(outcome => outcome.served_by == :one(half))
-  if reads == 0 { "0" } else { "{served} ({percent(served, reads)})" }
+// A row for each half, with its share of the reads. Each read counts for its `weight`.
+fn Comparison.split_rows(self, what: Str, weight: fn(Access) -> Int) -> List<List<Text>> {
+  Half.all.map(half => [
+    "{what} on half {half.name}",
+    @share(@predictive, half, weight),
+    @share(@alternating, half, weight),
+  ])
+}
+
+fn Comparison.share(self, run: Run, half: Half, weight: fn(Access) -> Int) -> Text {
+  var served = 0, total = 0
+  for index, access in @accesses {
+    if access.operation is :read { total += weight(access) }
+    if run.outcomes[index].served_by == :one(half) { served += weight(access) }
+  }
+
+  if total == 0 { "0" } else { "{served} ({percent(served, total)})" }
 }
 
 // There are no rows for an operation that the trace doesn't have.

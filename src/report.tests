@@ -1,7 +1,8 @@
+import ./disk { BlockCount }
 import ./ledger { Outcome }
 
-fn access(arrival: Micros, operation: Operation, block: Size) -> Access {
-  Access { arrival, operation, block, count: 1, cylinder: 0, last_cylinder: 0 }
+fn access(arrival: Micros, operation: Operation, block: Size, count: BlockCount = 1) -> Access {
+  Access { arrival, operation, block, count, cylinder: 0, last_cylinder: 0 }
 }
 
 fn run_of(held_reads: Int, outcomes: [(ServedBy, Micros)]) -> Run {
@@ -69,6 +70,19 @@ test "an empty trace has no latencies" {
     """
 }
 
+test "a long write alone brings in the rows of blocks read" {
+  written = run_of(0, [(:both, 10)])
+  comparison = Comparison {
+    accesses: [access(0, :write, 5, count: 2)],
+    predictive: written,
+    alternating: written,
+  }
+
+  summary = comparison.summary()
+  expect summary.lines()[4..6].map(line => line.words().list().join(" "))
+    == ["blocks read on half a 0 0", "blocks read on half b 0 0"]
+}
+
 test "a read that the predictive policy served later counts as slower" {
   original = sample()
   swapped = Comparison {
@@ -104,7 +118,15 @@ test "each row of latencies has its own measure" {
 }
 
 data Served { half: Half, latency: Size }
-data Row { arrival: Size, operation: Operation, block: Size, ours: Served, naive: Served }
+
+data Row {
+  arrival: Size,
+  operation: Operation,
+  block: Size,
+  count: BlockCount,
+  ours: Served,
+  naive: Served,
+}
 
 fn Row.outcome(self, served: Served) -> (ServedBy, Micros) {
   (if @operation is :read { :one(served.half) } else { :both }, @arrival + served.latency)
@@ -114,8 +136,10 @@ fn Row.cells(self, served: Served) -> Text {
   "{if @operation is :read { served.half.name } else { "both" }} {served.latency}"
 }
 
-test "any request has exactly one line, and any read is in one half's share" (rows: List<Row>) {
-  requested = rows.map(row => access(row.arrival, row.operation, row.block))
+test "any request has exactly one line, and any read is in one half's share" (drawn: List<Row>) {
+  rows = each(drawn, drawn.map(row => Row { ..row, count: 1 }))
+  shows_blocks = rows.any(row => row.count != 1)
+  requested = rows.map(row => access(row.arrival, row.operation, row.block, row.count))
   comparison = Comparison {
     accesses: requested,
     predictive: run_of(0, rows.map(row => row.outcome(row.ours))),
@@ -128,7 +152,8 @@ test "any request has exactly one line, and any read is in one half's share" (ro
   lines = printed.lines()
   expect lines.size == 1 + rows.size
   for index, row in rows {
-    request = "{index + 1} {row.arrival} {row.operation.name} {row.block}"
+    var request = "{index + 1} {row.arrival} {row.operation.name} {row.block}"
+    if shows_blocks { request.add(" {row.count}") }
     expect lines[1 + index].words().list().join(" ")
       == "{request} {row.cells(row.ours)} {row.cells(row.naive)}"
   }
@@ -140,5 +165,14 @@ test "any request has exactly one line, and any read is in one half's share" (ro
     ours = reads.count(row => row.ours.half == half)
     naive = reads.count(row => row.naive.half == half)
     expect counts.join(" ") == "reads on half {half.name} {ours} {naive}"
+  }
+
+  expect summary.contains("blocks") == shows_blocks and printed.contains("blocks") == shows_blocks
+  if not shows_blocks { return }
+  for half in Half.all {
+    counts = summary.lines()[4 + Int(half)].words().filter(word => not word.starts_with("("))
+    ours = reads.filter(row => row.ours.half == half).sum(row => Int(row.count))
+    naive = reads.filter(row => row.naive.half == half).sum(row => Int(row.count))
+    expect counts.join(" ") == "blocks read on half {half.name} {ours} {naive}"
   }
 }
