@@ -10,8 +10,12 @@ import ./trace { Access }
 pub data Comparison { accesses: [Access], predictive: Run, alternating: Run }
   where predictive.outcomes.size == accesses.size and alternating.outcomes.size == accesses.size
 
-const request_headings: List<Text> = ["request", "arrival_us", "operation", "block"]
-const outcome_headings: List<Text> = ["half", "latency_us", "alt_half", "alt_latency_us"]
+const usual_headings: List<Text> = [
+  "request", "arrival_us", "operation", "block", "half", "latency_us", "alt_half", "alt_latency_us",
+]
+
+// Where the `blocks` column goes, if there is one.
+const blocks_column = 4
 
 // If every request covers one block, the report leaves out the counts of blocks.
 fn Comparison.has_long_request(self) -> Bool { @accesses.any(access => access.count > 1) }
@@ -19,9 +23,8 @@ fn Comparison.has_long_request(self) -> Bool { @accesses.any(access => access.co
 // Writes a heading and a line for each request. A trace may be long, so the lines aren't kept.
 pub fn Comparison.write_requests<E>(self, add: fn([u8]) fails E) {
   shows_blocks = @has_long_request()
-  var headings = request_headings
-  if shows_blocks { headings.push("blocks") }
-  headings.extend(outcome_headings)
+  var headings = usual_headings
+  if shows_blocks { headings.insert(blocks_column, "blocks") }
 
   var widths: List<Size> = headings.map(heading => heading.size)
   for index in 0..@accesses.size {
@@ -41,12 +44,13 @@ fn Comparison.request_cells(self, index: Size, shows_blocks: Bool) -> List<Text>
     "{access.arrival}",
     access.operation.name,
     "{access.block}",
+    label(@predictive.outcomes[index].served_by),
+    "{@latency(@predictive, index)}",
+    label(@alternating.outcomes[index].served_by),
+    "{@latency(@alternating, index)}",
   ]
-  if shows_blocks { cells.push("{access.count}") }
-  cells.push(label(@predictive.outcomes[index].served_by))
-  cells.push("{@latency(@predictive, index)}")
-  cells.push(label(@alternating.outcomes[index].served_by))
-  cells.push("{@latency(@alternating, index)}")
+
+  if shows_blocks { cells.insert(blocks_column, "{access.count}") }
   cells
 }
 
