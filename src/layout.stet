@@ -6,7 +6,7 @@ import ./disk { Span }
 import ./trace { Access }
 
 // The slots `start..end`.
-pub data Place { start: Size, end: Size }
+pub data Place { start: Size, end: Size } where start < end
 
 pub spec fn Place.overlaps(self, other: Place) -> Bool { @start < other.end and other.start < @end }
 
@@ -36,7 +36,7 @@ pub fn Layout.of(accesses: [Access]) -> Layout {
   var lined_up = List.filled_by(accesses.size, index => (accesses[index].span(), Size(index)))
   lined_up.sort_by_int(((span, _)) => span.block)
 
-  var places = List.filled(accesses.size, Place { start: 0, end: 0 })
+  var places = List.filled(accesses.size, Place { start: 0, end: 1 })
   for start, (span, index) in lined_up {
     end = lined_up.partition_point(((other, _)) => other.block < span.end())
     places[index] = Place { start, end }

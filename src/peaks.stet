@@ -2,7 +2,7 @@
 
 // A segment tree. The row is the second half of `nodes`, and a node in the first half has the
 // greater height of the two at twice its position. Node 0 isn't used.
-pub type Peaks { pub readonly size: Size, nodes: List<Int> }
+pub type Peaks { pub readonly size: Size, nodes: List<Size> }
   claim @nodes.size == 2 * @size
   claim every node in 1..@size { @nodes[node] == max(@nodes[2 * node], @nodes[2 * node + 1]) }
 
@@ -10,16 +10,16 @@ pub type Peaks { pub readonly size: Size, nodes: List<Int> }
 pub fn Peaks.new(size: Size) -> Peaks {
   claim result.size == size and every slot in 0..size { result.height(slot) == 0 }
 
-  Peaks { size, nodes: List.filled(2 * size, 0) }
+  Peaks { size, nodes: List.filled(2 * size, Size(0)) }
 }
 
-pub fn Peaks.height(self, slot: Size) -> Int {
+pub fn Peaks.height(self, slot: Size) -> Size {
   require slot < @size
 
   @nodes[@size + slot]
 }
 
-pub fn Peaks.set(edit self, slot: Size, height: Int) {
+pub fn Peaks.set(edit self, slot: Size, height: Size) {
   require slot < @size
   claim @size == old @size and @height(slot) == height
   claim every other in 0..@size { other == slot or @height(other) == (old self).height(other) }
@@ -41,6 +41,24 @@ pub fn Peaks.set(edit self, slot: Size, height: Int) {
     if @nodes[node] == greater { return }
     @nodes[node] = greater
   }
+}
+
+// The greatest height in `from..to`, or 0 if that's empty. It's much quicker than `highest`.
+pub fn Peaks.max_height(self, from: Size, to: Size) -> Size {
+  require to <= @size
+  claim every slot in from..to { @height(slot) <= result }
+  claim result == 0 or any slot in from..to { @height(slot) == result }
+
+  @max_of_nodes(@size + from, @size + to)
+}
+
+fn Peaks.max_of_nodes(self, from: Int, to: Int) -> Size {
+  proved require to <= @nodes.size and (1 <= from or to <= from)
+  claim every node in from..to { @nodes[node] <= result }
+  claim result == 0 or any node in from..to { @nodes[node] == result }
+
+  if from >= to { return 0 }
+  max(max(@nodes[from], @nodes[to - 1]), @max_of_nodes((from + 1) / 2, to / 2))
 }
 
 // Returns a slot in `from..to` that's at least as high as all the others there.

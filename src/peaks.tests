@@ -12,5 +12,6 @@ test "a row answers as a plain list does" (size: RowSize, changes: List<Change>)
     to = from + 1 + change.length % (size - from)
     found = peaks.highest(from, to)
     expect from <= found < to and plain[found] == plain[from..to].max()
+    expect peaks.max_height(from, to) == plain[found] and peaks.max_height(from, from) == 0
   }
 }

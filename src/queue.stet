@@ -1,55 +1,73 @@
 // What the balancer knows of one half: the requests that it has yet to complete, and its head.
 import ./disk { Cylinder, Span }
+import ./layout { Place }
+import ./peaks { Peaks }
 import ./protocol { Request }
-import ./span_set { SpanSet }
 
 // The cylinders are those of the request's first and last blocks.
-pub data Job { request: Request, cylinder: Cylinder, last_cylinder: Cylinder }
+pub data Job { request: Request, cylinder: Cylinder, last_cylinder: Cylinder, place: Place }
 
-fn Job.writes(self, span: Span) -> Bool { @request.operation is :write and @request.span() == span }
+spec fn Job.writes(self, slot: Int) -> Bool {
+  @request.operation == :write and @place.start == slot
+}
 
 pub type Queue {
   // In the order that the half serves them. The first is being served.
   pub readonly jobs: Deque<Job> = Deque(),
-  // These two save searching the jobs, of which an overloaded half has very many.
-  write_counts: Map<Span, Int> = Map(),
-  write_spans: SpanSet = SpanSet.new(),
+  // Where each queued write's place ends, in its slot. Every other slot is at 0. This saves
+  // searching the jobs, of which an overloaded half has very many.
+  write_ends: Peaks,
   // How many blocks the jobs have in all, not counting the first of each.
   pub readonly extra_blocks: Size = 0,
   // Where the half last said that its head was.
   pub readonly reported_head: Cylinder = 0,
 }
-  claim every span: Span {
-    (@write_counts.get(span) else 0) == @jobs.items().count(job => job.writes(span))
+  claim every job in @jobs.items() {
+    if job.request.operation == :write {
+      job.place.start < @write_ends.size and @write_ends.height(job.place.start) == job.place.end
+    }
+  }
+
+  claim every slot in 0..@write_ends.size {
+    @jobs.items().count(job => job.writes(slot))
+      == if @write_ends.height(slot) == 0 { 0 } else { 1 }
   }
 
   claim @extra_blocks == @jobs.items().sum(job => job.request.count - 1)
 
-pub fn Queue.new() -> Queue {
+pub fn Queue.new(slots: Size) -> Queue {
   claim result.jobs.size == 0 and result.reported_head == 0
 
-  Queue {}
+  Queue { write_ends: Peaks.new(slots) }
 }
 
 pub spec fn Queue.owes_write(self, span: Span) -> Bool {
   @jobs.items().any(job => job.request.operation == :write and job.request.span().overlaps(span))
 }
 
-// Whether this half has completed every write that it was sent of any of these blocks.
-pub fn Queue.is_up_to_date(self, span: Span) -> Bool {
-  claim result == not @owes_write(span)
-
-  @blocking_write(span) is none
+pub spec fn Queue.has_write_over(self, place: Place) -> Bool {
+  @jobs.items().any(job => job.request.operation == :write and job.place.overlaps(place))
 }
 
-// Of the queued writes that overlap the span, returns the blocks of one that ends last.
-pub fn Queue.blocking_write(self, span: Span) -> Span? {
-  write = try @last_write_to_end(span.end())
-  if write.end() > span.block { write } else { none }
+// Whether this half has completed every write that it was sent and that overlaps this place.
+pub fn Queue.is_up_to_date(self, place: Place) -> Bool {
+  claim result == not @has_write_over(place)
+
+  @reach_of_writes(before: place.end) <= place.start
 }
 
-// Of the queued writes that start before block `limit`, returns the blocks of one that ends last.
-pub fn Queue.last_write_to_end(self, limit: Int) -> Span? { @write_spans.last_to_end(limit) }
+// The furthest end of the queued writes that start before this slot, or 0 if there are none.
+pub fn Queue.reach_of_writes(self, before: Size) -> Size {
+  claim every job in @jobs.items() {
+    if job.request.operation == :write and job.place.start < before { job.place.end <= result }
+  }
+
+  claim result == 0 or any job in @jobs.items() {
+    job.request.operation == :write and job.place.start < before and job.place.end == result
+  }
+
+  @write_ends.max_height(0, before)
+}
 
 // Where the head will be when the half gets to a request that's sent now.
 pub fn Queue.predicted_head(self) -> Cylinder {
@@ -60,16 +78,12 @@ pub fn Queue.predicted_head(self) -> Cylinder {
 }
 
 pub fn Queue.add(edit self, job: Job) {
+  require job.place.end <= @write_ends.size
+  require job.request.operation is :read or @write_ends.height(job.place.start) == 0
   claim @jobs.items() == old @jobs.items() + [job]
   claim @reported_head == old @reported_head
 
-  if job.request.operation is :write {
-    span = job.request.span()
-    edit copies = @write_counts.get_or_insert(span, 0)
-    if copies == 0 { @write_spans.add(span) }
-    copies += 1
-  }
-
+  if job.request.operation is :write { @write_ends.set(job.place.start, job.place.end) }
   @extra_blocks += job.request.count - 1
   @jobs.push_back(job)
 }
@@ -83,16 +97,6 @@ pub fn Queue.complete_first(edit self, head: Cylinder) -> Job {
   job = @jobs.pop_front() else panic("the queue has a job")
   @reported_head = head
   @extra_blocks -= job.request.count - 1
-  if job.request.operation is :write {
-    span = job.request.span()
-    left = @write_counts[span] - 1
-    if left == 0 {
-      @write_counts.swap_remove(span)
-      @write_spans.remove(span)
-    } else {
-      @write_counts[span] = left
-    }
-  }
-
+  if job.request.operation is :write { @write_ends.set(job.place.start, 0) }
   job
 }

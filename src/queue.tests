@@ -1,37 +1,40 @@
 import ./disk { BlockCount }
 import ./protocol { Operation }
 
+// Each block has a cylinder and a slot to itself.
 fn job(operation: Operation, block: Cylinder, count: BlockCount = 1) -> Job {
   Job {
     request: Request { id: 1, sent: 0, operation, block, count },
     cylinder: block,
     last_cylinder: block + count - 1,
+    place: Place { start: block, end: block + count },
   }
 }
 
 test "a block is out of date until the last of its writes is complete" {
-  var queue = Queue.new()
-  for each_job in [job(:write, 5), job(:read, 6), job(:write, 5)] { queue.add(each_job) }
-  expect queue.is_up_to_date(Span { block: 6, count: 1 })
+  var queue = Queue.new(30)
+  for each_job in [job(:write, 5), job(:read, 6), job(:write, 4, count: 2)] { queue.add(each_job) }
+  expect queue.is_up_to_date(Place { start: 6, end: 7 })
 
   for _ in 0..3 {
-    expect not queue.is_up_to_date(Span { block: 5, count: 1 })
+    expect not queue.is_up_to_date(Place { start: 5, end: 6 })
     _ = queue.complete_first(5)
   }
 
-  expect queue.is_up_to_date(Span { block: 5, count: 1 }) and queue.write_counts.is_empty()
+  expect queue.is_up_to_date(Place { start: 5, end: 6 }) and queue.reach_of_writes(before: 30) == 0
 }
 
-test "a span is out of date if it shares any block with a write, and not if it's adjacent" {
-  var queue = Queue.new()
+test "a read is out of date if it shares any block with a write, and not if it's adjacent" {
+  var queue = Queue.new(30)
   queue.add(job(:write, 5, count: 3))
-  span = Span { block: each(0..10), count: each(1..10) }
-  shares_a_block = [5, 6, 7].any(block => span.block <= block < span.block + span.count)
-  expect queue.is_up_to_date(span) == not shares_a_block
+  start = each(0..10)
+  place = Place { start, end: start + each(1..10) }
+  shares_a_block = [5, 6, 7].any(block => place.start <= block < place.end)
+  expect queue.is_up_to_date(place) == not shares_a_block
 }
 
 test "the head is predicted at the last job, or where an idle half reported it" {
-  var queue = Queue.new()
+  var queue = Queue.new(30)
   expect queue.predicted_head() == 0
 
   queue.add(job(:read, 5))
@@ -45,7 +48,7 @@ test "the head is predicted at the last job, or where an idle half reported it" 
 }
 
 test "a long job leaves the head on its last block, and counts until it's complete" {
-  var queue = Queue.new()
+  var queue = Queue.new(30)
   queue.add(job(:read, 5, count: 8))
   queue.add(job(:write, 20, count: 3))
   expect queue.predicted_head() == 22 and queue.extra_blocks == 7 + 2

@@ -4,6 +4,7 @@ part replay_state
 import logging
 import ./disk { Geometry, Micros, Span }
 import ./history { fits_trace, is_from, recorded, reports_reads, reports_writes }
+import ./layout { Layout, Place }
 import ./ledger { Outcome, Progress }
 import ./policy { Forecast, Policy, predicted_cost }
 import ./protocol { Half, Halves, Request }
@@ -19,13 +20,14 @@ type Replay {
   accesses: [Access],
   geometry: Geometry,
   policy: Policy,
-  a: Side = Side.new(),
-  b: Side = Side.new(),
+  layout: Layout,
+  a: Side,
+  b: Side,
   now: Micros = 0,
   turn: Half = :a,
   // One entry for each access that has arrived.
   ledger: List<Progress> = [],
-  waiting: Waiting = Waiting.new(),
+  waiting: Waiting,
   held_reads: Int = 0,
 }
   // The clock never passes a completion that hasn't been handled.
@@ -44,11 +46,12 @@ type Replay {
   claim every request in @b.history.requests {
     request.id <= @ledger.size and request.sent <= @now and is_from(@accesses, request)
   }
-  claim every span, reads in @waiting.reads {
-    every index in reads {
+  claim every place: Place {
+    if @waiting.has(place) {
+      index = @layout.indexes[place.start]
       index < @ledger.size
         and @accesses[index].operation == :read
-        and @accesses[index].span() == span
+        and @layout.places[index] == place
         and @accesses[index].arrival <= @now
     }
   }
@@ -91,7 +94,16 @@ pub fn run(accesses: [Access], geometry: Geometry, policy: Policy) -> Run {
   // Nothing is done before it arrives, and only a write is served by both halves.
   claim if succeeds { fits_trace(result.outcomes, accesses) }
 
-  var replay = Replay { accesses, geometry, policy }
+  var replay = Replay {
+    accesses,
+    geometry,
+    policy,
+    layout: Layout.of(accesses),
+    a: Side.new(accesses.size),
+    b: Side.new(accesses.size),
+    waiting: Waiting.new(accesses.size),
+  }
+
   for index, access in accesses {
     invariant replay.a.history == recorded(:a) and replay.b.history == recorded(:b)
     invariant replay.now == if index == 0 { 0 } else { accesses[index - 1].arrival }
@@ -115,7 +127,7 @@ pub fn run(accesses: [Access], geometry: Geometry, policy: Policy) -> Run {
 fn Replay.results(self) -> Run {
   proved require @is_settled() and @ledger.size == @accesses.size
   proved require @a.queue.jobs.size == 0 and @b.queue.jobs.size == 0
-  claim @waiting.reads.is_empty()
+  claim every place: Place { not @waiting.has(place) }
   claim result.outcomes.size == @accesses.size
   claim reports_reads(result.outcomes, :a, @a.history)
     and reports_reads(result.outcomes, :b, @b.history)
@@ -123,7 +135,7 @@ fn Replay.results(self) -> Run {
   claim fits_trace(result.outcomes, @accesses)
 
   // No half owes a write now, so every held read has been released.
-  prove every span: Span { not @waiting.reads.has(span) }
+  prove every place: Place { not @waiting.has(place) }
 
   // Both queues are empty, so the ledger has a completion of everything that was sent.
   prove every position, request in @a.history.requests {
@@ -253,7 +265,9 @@ fn Replay.complete_if_due(edit self, half: Half, edit released: Heap<Size>) {
   @ledger[request.id - 1].complete(half, @now)
   if request.operation is :read { return }
 
-  reads = @waiting.release(request.span(), if half is :a { @a.queue } else { @b.queue })
+  written = @layout.places[request.id - 1]
+  freed = @waiting.release(written, if half is :a { @a.queue } else { @b.queue })
+  reads = freed.map(place => @layout.indexes[place.start])
   for done, index in reads {
     invariant every wanted: Int {
       released.items().count(held => held == wanted)
@@ -288,6 +302,7 @@ fn Replay.job(self, index: Size) -> Job {
     request: Request { id: index + 1, sent: @now, operation, block, count },
     cylinder,
     last_cylinder,
+    place: @layout.places[index],
   }
 }
 
@@ -326,7 +341,7 @@ fn Replay.route_read(edit self, job: Job) {
   }
 
   claim every span: Span { @must_wait(span) == (old self).must_wait(span) }
-  claim every span, _ in @waiting.reads { (old @waiting.reads).has(span) or @must_wait(span) }
+  claim if (old self).holds_only_what_it_must() { @holds_only_what_it_must() }
   claim @has_recorded_calls(old self)
   claim Halves.send.calls.size <= 1
   claim @completions_left() == (old self).completions_left()
@@ -352,7 +367,7 @@ fn Replay.route_read(edit self, job: Job) {
     @side(half).send(half, job)
     @turn = half.other()
   } else {
-    @waiting.hold(job.request.span(), job.request.id - 1)
+    @waiting.hold(job.place)
     @held_reads += 1
   }
 }
@@ -387,7 +402,7 @@ fn Replay.forecast(self, half: Half, job: Job) -> Forecast {
   backlog = @side(half).queue
   head = backlog.predicted_head()
   Forecast {
-    is_up_to_date: backlog.is_up_to_date(job.request.span()),
+    is_up_to_date: backlog.is_up_to_date(job.place),
     queue_length: backlog.jobs.size,
     head,
     cost: predicted_cost(@geometry, backlog.jobs.size, backlog.extra_blocks, head, job.cylinder),

@@ -299,7 +299,7 @@ test "a replay matches the slow model" (
   expect_as_model(trace_of(steps), policy, habits(pace_a), habits(pace_b))
 }
 
-// Enough different spans are queued, and waiting, to fill several leaves of a SpanSet.
+// Many different writes are queued at once, and many different reads are waiting.
 test "an overloaded replay matches the slow model" (seed: Size, policy: Policy) {
   var rng = random.new(seed), accesses = List<Access>()
   for index in 0..160 {

@@ -14,6 +14,7 @@ spec fn Replay.is_new(self, job: Job) -> Bool {
     and is_from(@accesses, job.request)
     and job.cylinder == @accesses[job.request.id - 1].cylinder
     and job.last_cylinder == @accesses[job.request.id - 1].last_cylinder
+    and job.place == @layout.places[job.request.id - 1]
     and @a.history.times_sent(job.request.id) == 0
     and @b.history.times_sent(job.request.id) == 0
 }
@@ -29,7 +30,9 @@ spec fn Replay.is_completion_due(self) -> Bool {
 
 // How many times the read at this position in the trace has been sent, or is waiting to be.
 spec fn Replay.copies_of_read(self, index: Int) -> Int {
-  @a.history.times_sent(index + 1) + @b.history.times_sent(index + 1) + @waiting.copies(index)
+  @a.history.times_sent(index + 1)
+    + @b.history.times_sent(index + 1)
+    + if @waiting.has(@layout.places[index]) { 1 } else { 0 }
 }
 
 // Whether each write so far has gone once to each half, and each read has gone to one or is
@@ -56,7 +59,9 @@ spec fn Replay.are_arrived_reads(self, positions: [Size]) -> Bool {
 
 // Whether reads wait only while both halves owe a write that overlaps them.
 spec fn Replay.holds_only_what_it_must(self) -> Bool {
-  every span, _ in @waiting.reads { @must_wait(span) }
+  every index, access in @accesses {
+    if @waiting.has(@layout.places[index]) { @must_wait(access.span()) }
+  }
 }
 
 // This holds between the steps of one moment's work.

@@ -11,7 +11,7 @@ import ./queue { Job, Queue }
 pub data Finish { at: Micros, head: Cylinder }
 
 pub type Side {
-  pub readonly queue: Queue = Queue.new(),
+  pub readonly queue: Queue,
   pub readonly free_since: Micros = 0,
   pub readonly next_finish: Finish? = none,
   pub readonly history: ProofOnly<History> = proof_only(History { requests: [], completions: [] }),
@@ -64,7 +64,7 @@ spec fn Side.can_be_next(self, completion: Completion, geometry: Geometry) -> Bo
     and max(request.sent, @free_since) + completion.took <= Int.max_value()
 }
 
-pub fn Side.new() -> Side { Side {} }
+pub fn Side.new(slots: Size) -> Side { Side { queue: Queue.new(slots) } }
 
 // Every request reaches a half through here, and no read reaches one that owes a write of any of
 // its blocks.
