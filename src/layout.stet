@@ -20,9 +20,12 @@ pub type Layout {
   claim every index, place in @places {
     place.start < place.end <= @indexes.size and @indexes[place.start] == index
   }
+  claim every slot, index in @indexes { index < @places.size and @places[index].start == slot }
 
 // Whether any two of the requests share a block exactly when their places overlap.
 pub spec fn Layout.fits(self, accesses: [Access]) -> Bool {
+  opaque
+
   @places.size == accesses.size and every one, place in @places {
     every other in 0..@places.size {
       place.overlaps(@places[other]) == accesses[one].span().overlaps(accesses[other].span())

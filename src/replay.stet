@@ -4,11 +4,11 @@ part replay_state
 import logging
 import ./disk { Geometry, Micros, Span }
 import ./history { fits_trace, is_from, recorded, reports_reads, reports_writes }
-import ./layout { Layout, Place }
+import ./layout { Layout }
 import ./ledger { Outcome, Progress }
 import ./policy { Forecast, Policy, predicted_cost }
 import ./protocol { Half, Halves, Request }
-import ./queue { Job }
+import ./queue { Job, Queue }
 import ./side { Side }
 import ./trace { Access }
 import ./waiting { Waiting }
@@ -20,7 +20,6 @@ type Replay {
   accesses: [Access],
   geometry: Geometry,
   policy: Policy,
-  layout: Layout,
   a: Side,
   b: Side,
   now: Micros = 0,
@@ -46,15 +45,17 @@ type Replay {
   claim every request in @b.history.requests {
     request.id <= @ledger.size and request.sent <= @now and is_from(@accesses, request)
   }
-  claim every place: Place {
-    if @waiting.has(place) {
-      index = @layout.indexes[place.start]
-      index < @ledger.size
+  claim every index: Int {
+    if @waiting.has(index) {
+      0 <= index < @ledger.size
         and @accesses[index].operation == :read
-        and @layout.places[index] == place
         and @accesses[index].arrival <= @now
     }
   }
+
+  // So the places that the queues go by overlap just when the blocks do.
+  claim @waiting.layout.fits(@accesses)
+  claim has_right_places(@a.queue, @waiting.layout) and has_right_places(@b.queue, @waiting.layout)
 
 pub fn run(accesses: [Access], geometry: Geometry, policy: Policy) -> Run {
   proved require trace.is_valid(accesses, geometry)
@@ -98,10 +99,9 @@ pub fn run(accesses: [Access], geometry: Geometry, policy: Policy) -> Run {
     accesses,
     geometry,
     policy,
-    layout: Layout.of(accesses),
     a: Side.new(accesses.size),
     b: Side.new(accesses.size),
-    waiting: Waiting.new(accesses.size),
+    waiting: Waiting.new(Layout.of(accesses)),
   }
 
   for index, access in accesses {
@@ -127,7 +127,7 @@ pub fn run(accesses: [Access], geometry: Geometry, policy: Policy) -> Run {
 fn Replay.results(self) -> Run {
   proved require @is_settled() and @ledger.size == @accesses.size
   proved require @a.queue.jobs.size == 0 and @b.queue.jobs.size == 0
-  claim every place: Place { not @waiting.has(place) }
+  claim every index: Int { not @waiting.has(index) }
   claim result.outcomes.size == @accesses.size
   claim reports_reads(result.outcomes, :a, @a.history)
     and reports_reads(result.outcomes, :b, @b.history)
@@ -135,7 +135,7 @@ fn Replay.results(self) -> Run {
   claim fits_trace(result.outcomes, @accesses)
 
   // No half owes a write now, so every held read has been released.
-  prove every place: Place { not @waiting.has(place) }
+  prove every index: Int { not @waiting.has(index) }
 
   // Both queues are empty, so the ledger has a completion of everything that was sent.
   prove every position, request in @a.history.requests {
@@ -173,6 +173,7 @@ fn Replay.advance(edit self, until: Micros) {
     decreases @completions_left()
 
     proof completions_run_out(self)
+    prove @has_recorded_calls(old self)
     @now = time
     @settle()
   }
@@ -265,9 +266,26 @@ fn Replay.complete_if_due(edit self, half: Half, edit released: Heap<Size>) {
   @ledger[request.id - 1].complete(half, @now)
   if request.operation is :read { return }
 
-  written = @layout.places[request.id - 1]
-  freed = @waiting.release(written, if half is :a { @a.queue } else { @b.queue })
-  reads = freed.map(place => @layout.indexes[place.start])
+  @release_reads(half, request.id - 1, edit released)
+}
+
+// Moves the reads that this half may serve to `released`, now that it has completed the write at
+// this position in the trace.
+fn Replay.release_reads(edit self, half: Half, write_index: Size, edit released: Heap<Size>) {
+  proved require write_index < @accesses.size
+  proved require @are_arrived_reads(released.items()) and @has_placed_all(released.items())
+  proved require every index, access in @accesses {
+    if @waiting.has(index) {
+      @side(half.other()).queue.owes_write(access.span())
+        and (@side(half).queue.owes_write(access.span())
+          or access.span().overlaps(@accesses[write_index].span()))
+    }
+  }
+
+  claim @is_settled_but_for(released.items())
+
+  proof places_tell_overlaps(self, half)
+  reads = @waiting.release(write_index, if half is :a { @a.queue } else { @b.queue })
   for done, index in reads {
     invariant every wanted: Int {
       released.items().count(held => held == wanted)
@@ -302,7 +320,7 @@ fn Replay.job(self, index: Size) -> Job {
     request: Request { id: index + 1, sent: @now, operation, block, count },
     cylinder,
     last_cylinder,
-    place: @layout.places[index],
+    place: @waiting.layout.places[index],
   }
 }
 
@@ -367,7 +385,7 @@ fn Replay.route_read(edit self, job: Job) {
     @side(half).send(half, job)
     @turn = half.other()
   } else {
-    @waiting.hold(job.place)
+    @waiting.hold(job.request.id - 1)
     @held_reads += 1
   }
 }
@@ -394,11 +412,13 @@ spec fn Replay.cost_on(self, half: Half, job: Job) -> Int {
 }
 
 fn Replay.forecast(self, half: Half, job: Job) -> Forecast {
+  proved require @is_new(job)
   claim result.is_up_to_date == not @side(half).queue.owes_write(job.request.span())
   claim result.queue_length == @side(half).queue.jobs.size
   claim result.head == @side(half).queue.predicted_head()
   claim result.cost == @cost_on(half, job)
 
+  proof places_tell_overlaps(self, half)
   backlog = @side(half).queue
   head = backlog.predicted_head()
   Forecast {

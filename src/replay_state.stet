@@ -7,16 +7,18 @@ spec fn Replay.has_recorded_calls(self, start: Replay) -> Bool {
     and @b.history == start.b.history.then(recorded(:b))
 }
 
-// Whether this is a job for an access that has arrived and hasn't been sent, made at this moment.
+// Whether this is a job for an access that has arrived and isn't sent or waiting, made at this
+// moment.
 spec fn Replay.is_new(self, job: Job) -> Bool {
   job.request.sent == @now
     and job.request.id <= @ledger.size
     and is_from(@accesses, job.request)
     and job.cylinder == @accesses[job.request.id - 1].cylinder
     and job.last_cylinder == @accesses[job.request.id - 1].last_cylinder
-    and job.place == @layout.places[job.request.id - 1]
+    and @waiting.layout.places.get(job.request.id - 1) == job.place
     and @a.history.times_sent(job.request.id) == 0
     and @b.history.times_sent(job.request.id) == 0
+    and not @waiting.has(job.request.id - 1)
 }
 
 // Whether all that's left in both queues is known to complete after this moment.
@@ -32,7 +34,7 @@ spec fn Replay.is_completion_due(self) -> Bool {
 spec fn Replay.copies_of_read(self, index: Int) -> Int {
   @a.history.times_sent(index + 1)
     + @b.history.times_sent(index + 1)
-    + if @waiting.has(@layout.places[index]) { 1 } else { 0 }
+    + if @waiting.has(index) { 1 } else { 0 }
 }
 
 // Whether each write so far has gone once to each half, and each read has gone to one or is
@@ -60,7 +62,7 @@ spec fn Replay.are_arrived_reads(self, positions: [Size]) -> Bool {
 // Whether reads wait only while both halves owe a write that overlaps them.
 spec fn Replay.holds_only_what_it_must(self) -> Bool {
   every index, access in @accesses {
-    if @waiting.has(@layout.places[index]) { @must_wait(access.span()) }
+    if @waiting.has(index) { @must_wait(access.span()) }
   }
 }
 
@@ -89,6 +91,21 @@ spec fn has_nothing_unsent(entries: [Progress], half: Half, side: Side) -> Bool 
   every index, progress in entries {
     side.history.times_sent(index + 1) > 0 or progress.on(half) is none
   }
+}
+
+// Whether each queued job has its own request's place.
+spec fn has_right_places(backlog: Queue, layout: Layout) -> Bool {
+  every job in backlog.jobs.items() { layout.places.get(job.request.id - 1) == job.place }
+}
+
+proof fn places_tell_overlaps(replay: Replay, half: Half) {
+  claim replay.waiting.layout.places.size == replay.accesses.size
+  claim every index, place in replay.waiting.layout.places {
+    replay.side(half).queue.has_write_over(place)
+      == replay.side(half).queue.owes_write(replay.accesses[index].span())
+  }
+
+  prove every job in replay.side(half).queue.jobs.items() { is_from(replay.accesses, job.request) }
 }
 
 // Each half completes each request at most once, so this is the most that can still come.

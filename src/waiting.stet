@@ -1,77 +1,93 @@
-// The reads that neither half may serve yet.
-import ./layout { Place }
+// The reads that neither half may serve yet. Each is known by its position in the trace.
+import ./layout { Layout, Place }
 import ./peaks { Peaks }
 import ./queue { Queue }
 
-// The sooner a waiting read's place ends, the higher its slot is. Every other slot is at 0.
-pub type Waiting { heights: Peaks }
+pub type Waiting {
+  pub readonly layout: Layout,
+  // The sooner a waiting read's place ends, the higher its slot is. Every other slot is at 0.
+  heights: Peaks,
+}
+  claim @heights.size == @layout.places.size
+  claim every place in @layout.places {
+    @heights.height(place.start) == 0
+      or @heights.height(place.start) == @heights.size + 1 - place.end
+  }
 
-pub fn Waiting.new(slots: Size) -> Waiting {
-  claim every place: Place { not result.has(place) }
+pub fn Waiting.new(take layout: Layout) -> Waiting {
+  claim identical(result.layout, layout)
+  claim every index: Int { not result.has(index) }
 
-  Waiting { heights: Peaks.new(slots) }
+  heights = Peaks.new(layout.places.size)
+  Waiting { layout, heights }
 }
 
-pub spec fn Waiting.has(self, place: Place) -> Bool {
-  place.end <= @heights.size and @heights.height(place.start) == @heights.size + 1 - place.end
+pub spec fn Waiting.has(self, index: Int) -> Bool {
+  @layout.places.get(index) is some(place)
+    and place.start < @heights.size
+    and @heights.height(place.start) > 0
 }
 
-pub fn Waiting.hold(edit self, place: Place) {
-  require place.end <= @heights.size and @heights.height(place.start) == 0
-  claim not (old self).has(place)
-  claim every other: Place { @has(other) == (other == place or (old self).has(other)) }
+pub fn Waiting.hold(edit self, index: Size) {
+  claim every other: Int { @has(other) == (other == index or (old self).has(other)) }
 
+  place = @layout.places[index]
   @heights.set(place.start, @heights.size + 1 - place.end)
 }
 
 // Removes and returns the reads that a half may serve, now that it has completed the write at
-// `written`. `queue` is what that half has left.
+// `write_index`. `queue` is what that half has left.
 //
 // Very many reads may overlap that write and still have to wait, so this doesn't visit them. It
 // sweeps from left to right, and skips all the reads that one other write holds up in one step.
-pub fn Waiting.release(edit self, written: Place, queue: Queue) -> List<Place> {
-  proved require every place: Place {
-    if @has(place) { queue.has_write_over(place) or place.overlaps(written) }
+pub fn Waiting.release(edit self, write_index: Size, queue: Queue) -> List<Size> {
+  require write_index < @layout.places.size
+  proved require every index, place in @layout.places {
+    if @has(index) {
+      queue.has_write_over(place) or place.overlaps(@layout.places[write_index])
+    }
   }
 
-  claim every place: Place {
-    @has(place) == ((old self).has(place) and queue.has_write_over(place))
+  claim every index, place in @layout.places {
+    @has(index) == ((old self).has(index) and queue.has_write_over(place))
   }
 
-  claim every place: Place {
-    result.count(other => other == place)
-      == if (old self).has(place) and not @has(place) { 1 } else { 0 }
+  claim every index: Int {
+    result.count(freed => freed == index)
+      == if (old self).has(index) and not @has(index) { 1 } else { 0 }
   }
 
-  var released = List<Place>()
+  written = @layout.places[write_index]
+  var released = List<Size>()
 
   // A read that starts before `from` and reaches `written` overlaps another write too.
   var from = queue.reach_of_writes(before: written.start)
-  while @first_to_end(from, written.end) is some(place) {
-    invariant every other: Place {
-      if @has(other) and other.start < from { queue.has_write_over(other) }
+  while @first_to_end(from, written.end) is some(next) {
+    invariant every index, place in @layout.places {
+      if @has(index) and place.start < from { queue.has_write_over(place) }
     }
 
-    invariant every other: Place {
-      if @has(other) {
-        (old self).has(other)
+    invariant every index, place in @layout.places {
+      if @has(index) {
+        (old self).has(index)
       } else {
-        not (old self).has(other) or not queue.has_write_over(other)
+        not ((old self).has(index) and queue.has_write_over(place))
       }
     }
 
-    invariant every other: Place {
-      released.count(freed => freed == other)
-        == if (old self).has(other) and not @has(other) { 1 } else { 0 }
+    invariant every index: Int {
+      released.count(freed => freed == index)
+        == if (old self).has(index) and not @has(index) { 1 } else { 0 }
     }
 
-    reach = queue.reach_of_writes(before: place.end)
-    if reach > place.start {
+    Place { start, end } = @layout.places[next]
+    reach = queue.reach_of_writes(before: end)
+    if reach > start {
       // The other reads end no sooner, so this write holds up all that start within its reach.
       from = reach
     } else {
-      @heights.set(place.start, 0)
-      released.push(place)
+      @heights.set(start, 0)
+      released.push(next)
     }
   }
 
@@ -79,14 +95,14 @@ pub fn Waiting.release(edit self, written: Place, queue: Queue) -> List<Place> {
 }
 
 // Of the reads whose slots are in `from..to`, returns one that ends first.
-fn Waiting.first_to_end(self, from: Size, to: Size) -> Place? {
-  claim if result is some(found) { @has(found) and from <= found.start < to }
-  claim every place: Place {
-    if @has(place) and from <= place.start < to { result is some(found) and found.end <= place.end }
+fn Waiting.first_to_end(self, from: Size, to: Size) -> Size? {
+  claim if result is some(found) { @has(found) and from <= @layout.places[found].start < to }
+  claim every index, place in @layout.places {
+    if @has(index) and from <= place.start < to {
+      result is some(found) and @layout.places[found].end <= place.end
+    }
   }
 
   if @heights.max_height(from, to) == 0 { return none }
-
-  start = @heights.highest(from, to)
-  Place { start, end: @heights.size + 1 - @heights.height(start) }
+  @layout.indexes[@heights.highest(from, to)]
 }
