@@ -14,6 +14,8 @@ pub data Span { block: Block, count: BlockCount }
 // The block just after the span.
 pub fn Span.end(self) -> Int { @block + @count }
 
+spec fn Span.has(self, block: Int) -> Bool { @block <= block < @block + @count }
+
 // Whether they share a block. Spans that are merely adjacent don't.
 pub spec fn Span.overlaps(self, other: Span) -> Bool {
   @block < other.block + other.count and other.block < @block + @count
@@ -22,6 +24,16 @@ pub spec fn Span.overlaps(self, other: Span) -> Bool {
 // These two limits keep every block's number within 64 bits.
 pub type Count = Int where 1 <= it <= 1_000_000_000
 pub type Cylinder = Int where 0 <= it < 1_000_000_000
+
+pub proof fn overlapping_is_sharing_a_block(one: Span, other: Span) {
+  claim every block: Block {
+    if one.has(block) and other.has(block) { one.overlaps(other) }
+  }
+
+  claim if one.overlaps(other) {
+    one.has(max(one.block, other.block)) and other.has(max(one.block, other.block))
+  }
+}
 
 pub data Geometry { cylinders: Count, blocks_per_cylinder: Count }
 

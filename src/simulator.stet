@@ -1,4 +1,6 @@
 // The built-in simulator of one half: a spinning disk that serves requests in the order they came.
+part simulator_model
+
 import ./disk { Cylinder, Geometry, Micros, turn_micros }
 import ./protocol { Completion, Half, Request }
 
@@ -11,6 +13,7 @@ pub type Simulator {
   // The place on the cylinder that comes under the head at `busy_until`.
   next_slot: Int = 0,
 }
+  claim @head < @geometry.cylinders
 
 pub table Refusal | message: LogLine {
   malformed       | "expected ID TIME read|write BLOCK [COUNT], with a count from 1 to 1,000,000"
@@ -26,6 +29,18 @@ pub fn Simulator.new(geometry: Geometry, half: Half) -> Simulator {
 
 // Seeks, waits for the first block to come round, and passes over all of them.
 pub fn Simulator.serve(edit self, request: Request) -> Completion {
+  // It ends as its blocks would one by one, and so takes as long as they would in all.
+  claim if succeeds {
+    @state()
+      == (old self).after_blocks(request.sent, request.block, request.block + request.count - 1)
+  }
+
+  claim if succeeds {
+    result.took == @busy_until - max(request.sent, old @busy_until) and result.head == @head
+  }
+
+  claim @geometry == old @geometry and @phase == old @phase
+
   cylinder = @geometry.cylinder_of(request.block) else fail Refusal.no_such_block
   last_cylinder = @geometry.last_cylinder_of(request.span()) else fail Refusal.runs_past_end
   started = max(request.sent, @busy_until)
@@ -46,6 +61,12 @@ pub fn Simulator.serve(edit self, request: Request) -> Completion {
 
   crossings = (last_cylinder - cylinder) * micros_per_cylinder(@geometry)
   took = seek + rotation + crossings + last_block_end - block_start
+  proof blocks_follow_in_one_sweep(
+    self,
+    request.sent,
+    request.block,
+    request.block + request.count - 1,
+  )
   @busy_until = started.checked_add(took) else fail Refusal.clock_overflow
   @head = last_cylinder
   @next_slot = (last_slot + 1) % slots
