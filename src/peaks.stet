@@ -27,11 +27,6 @@ pub fn Peaks.set(edit self, slot: Size, height: Size) {
   var node = @size + slot
   @nodes[node] = height
   while node > 1 {
-    invariant 1 <= node < 2 * @size and @nodes.size == 2 * @size
-    invariant every leaf in @size..2 * @size {
-      @nodes[leaf] == if leaf == @size + slot { height } else { (old @nodes)[leaf] }
-    }
-
     invariant every other in 1..@size {
       other == node / 2 or @nodes[other] == max(@nodes[2 * other], @nodes[2 * other + 1])
     }

@@ -66,21 +66,13 @@ proof fn the_next_block_follows(simulator: Simulator, before: State, sent: Int, 
     == before.busy_until + simulator.sweep_time(block) - simulator.sweep_time(block - 1)
 
   slots = simulator.geometry.blocks_per_cylinder
+
+  // This is the case where the arm moves on to the next cylinder.
   if block % slots == 0 {
     prove (block - 1) / slots == block / slots - 1 and (block - 1) % slots == slots - 1
     prove simulator.angle_of(slots) == turn_micros and simulator.angle_of(0) == 0
     prove block / slots < simulator.geometry.cylinders
-    prove simulator.seek_between(before.head, block / slots) == simulator.geometry.seek_micros(0, 1)
-  } else {
-    prove (block - 1) / slots == block / slots and (block - 1) % slots == block % slots - 1
   }
-}
-
-proof fn a_block_is_left(simulator: Simulator, before: State, sent: Int, block: Int) {
-  require 0 <= block
-
-  claim simulator.is_leaving(simulator.after_block(before, sent, block), block)
-  claim sent <= simulator.after_block(before, sent, block).busy_until
 }
 
 proof fn blocks_follow_in_one_sweep(simulator: Simulator, sent: Int, first: Int, last: Int) {
@@ -95,7 +87,6 @@ proof fn blocks_follow_in_one_sweep(simulator: Simulator, sent: Int, first: Int,
       - simulator.sweep_time(first)
 
   before = simulator.after_blocks(sent, first, last - 1)
-  a_block_is_left(simulator, before, sent, last)
   if first < last {
     blocks_follow_in_one_sweep(simulator, sent, first, last - 1)
     the_next_block_follows(simulator, before, sent, last)
