@@ -23,9 +23,15 @@ On Linux, `stet build` writes the program to tmp/main.
     read latency, mean (us)           7973        10973  -27.3%
     ...
 
-A trace has a line `TIME read|write BLOCK` for each request, in order of time, and `#` begins a
-comment. Name it `-` to read standard input. Times are simulated microseconds, so results repeat
+A trace has a line `TIME read|write BLOCK [COUNT]` for each request, in order of time, and `#` begins
+a comment. Name it `-` to read standard input. Times are simulated microseconds, so results repeat
 exactly. The `alt_` columns are the alternating policy's.
+
+A request covers COUNT consecutive blocks from BLOCK, which all have to be on the disk. COUNT is from
+1 to 1,000,000, and 1 if it's left out. A request is never split, and a read goes only to a half that
+has completed every write so far that shares a block with it. If any request covers several blocks,
+the report gains a `blocks` column and each half's share of the blocks read. The log's records of a
+read of several blocks have its `blocks` too.
 
 | Option | What it does |
 |-|-|
@@ -40,17 +46,25 @@ It exits with 2 for a bad trace or option, and with 1 and no report if a simulat
 ## The prediction
 
 A half's cost for a read is its queue length times a typical request (a seek over a third of the
-disk and half a turn), plus the seek from its predicted head position. That's the cylinder of its
-last queued request or, if it's idle, where it last reported its head. A seek to another cylinder
-costs 1 ms + 9 ms × √(distance / cylinders). The built-in simulator seeks at that speed and spins
-at 10,000 rpm.
+disk and half a turn), plus the time to pass over its queue's further blocks, plus the seek from its
+predicted head position to the read's first block.
+- The further blocks are the total of COUNT − 1 over the queue, including the request being served.
+  They cost that total × 6,000 us / the blocks per cylinder, rounded down.
+- The predicted head is on the cylinder of the last block of the half's last queued request or, if
+  it's idle, where it last reported its head.
+- A seek to another cylinder costs 1 ms + 9 ms × √(distance / cylinders).
+
+The built-in simulator seeks at that speed and spins at 10,000 rpm. The prediction uses those speeds
+even with `--simulator`, and doesn't learn your simulator's. So if half a takes 0.1 ms and half b
+9 ms, a light load is still split evenly, and does no better than alternating.
 
 ## Your own simulator
 
 It's started as `PROGRAM --half a|b --cylinders N --blocks-per-cylinder N`, with its head on
-cylinder 0. For each input line `ID TIME read|write BLOCK`, in order, it has to write and flush a
-line `ID TOOK CYLINDER`, and it has to exit with 0 when its input ends. TIME is when the request was
-sent, TOOK is the microseconds spent serving it (not queued), and CYLINDER is where the head ended up.
+cylinder 0. For each input line `ID TIME read|write BLOCK [COUNT]`, in order, it has to write and
+flush one line `ID TOOK CYLINDER`, and it has to exit with 0 when its input ends. TIME is when the
+request was sent, TOOK is the microseconds spent serving it (not queued), and CYLINDER is where the
+head ended up. COUNT is sent only for a request of several blocks.
 
     $ echo '1 0 read 2500000' | tmp/main disk
     1 6006 2500
@@ -58,25 +72,30 @@ sent, TOOK is the microseconds spent serving it (not queued), and CYLINDER is wh
 ## How sure it is
 
 **Proved**, for any trace and whatever the simulators answer, of a replay that ends with a result
-- Each read is sent exactly once, to one half, even if it was held. Each write is sent once to each
-  half, as it arrives. Nothing else is sent.
-- No read is stale. By the times that its half reported, that half had completed every write of the
-  block that's earlier in the trace, or that arrived before the read was sent.
+- Each read is sent whole and exactly once, to one half, even if it was held. Each write is sent
+  whole and once to each half, as it arrives. Nothing else is sent.
+- No block of a read is stale. By the times that its half reported, that half had completed every
+  write that shares a block with the read and that's earlier in the trace, or arrived before the read
+  was sent.
 - Each request has exactly one outcome. A read's has the half that served it and the time that the
   half reported, and a write's has the later of the two halves' times. No latency is negative.
 - A request leaves its half's queue only on its own completion, when the clock shows the reported
   time. The clock never skips a completion, and the loop that advances it can't go on forever.
-- A read is held only while both halves owe a write of its block. That puts no limit on its wait,
-  since later writes count too.
+- A read is held only while both halves owe a write that shares a block with it. That puts no limit
+  on its wait, since later writes count too.
 - When a read is routed, neither queue still holds a request that's complete by that microsecond.
 - If both halves may serve a read, the predictive policy takes the one with the lower cost, as
-  worked out above from its queue length and predicted head. A tie, and the alternating policy, go
-  to the half whose turn it is, and sending a read gives the turn to the other half.
+  worked out above from its queue and predicted head. A tie, and the alternating policy, go to the
+  half whose turn it is, and sending a read gives the turn to the other half.
 - A predicted seek costs the same in both directions, is zero exactly when the cylinders are equal,
   and never falls with distance.
 
 **Proved** of the rest of the command
-- The replayed requests are in order of arrival, and each has the cylinder that holds its block.
+- The replayed requests are in order of arrival and lie on the disk, and each has the cylinders
+  that hold its first and last blocks.
+- When the built-in disk serves a request, it takes exactly as long as over its blocks one by one,
+  all sent at that moment, and ends in the same state. That holds for any shape of disk. Which
+  requests it refuses is only tested.
 - Both policies get the same requests and the same shape of disk, and simulators are started for
   each. Each policy's results reach the report under its own name.
 - A completion is accepted exactly when it names the next request, its cylinder exists and its time
@@ -97,8 +116,10 @@ a panic, such as an overflow.
   the trace's order, and that nothing but a read changes whose turn it is.
 - The numbers in the seek formula, and the cost of a typical request.
 - The report's text: its line for each request, the split, the statistics and the comparison.
-- Reading a trace's lines, the log, the exit codes and the built-in simulator.
+- Reading a trace's lines, the lines sent to simulators, the log, the exit codes, and that the
+  built-in disk's time for one block is a spinning disk's.
 - Starting the simulators with the right arguments, the pipes to them, and noticing that either one
   has died, hung or written something that isn't a completion, even if the balancer is suspended.
-- Traces of a million requests. They take a few seconds and under 250 MB. A light load can take a
-  minute or more, since each request is then a round trip to a simulator.
+- Traces of a million requests. Those that overload the disks take a few seconds and about 400 MB at
+  most, however long the requests are and however they overlap. A light load can take a minute or
+  more, since each request is then a round trip to a simulator.
