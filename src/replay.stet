@@ -53,7 +53,7 @@ type Replay {
     }
   }
 
-  // So the places that the queues go by overlap just when the blocks do.
+  // The queues compare places, which overlap exactly when their requests share a block.
   claim @waiting.layout.fits(@accesses)
   claim has_right_places(@a.queue, @waiting.layout) and has_right_places(@b.queue, @waiting.layout)
 
