@@ -1,20 +1,29 @@
 # Notes
 
 ## Open questions
-There are none.
+- Is it right that `--share-reads` never shares across a write? The ticket says that a read shares
+  whenever the same read is in flight, but that one may have been sent before a write of its blocks,
+  and its answer is then stale. Rule 1 wins: such a read isn't shared, and the later one is routed as
+  usual. This only arises when one half has completed the write, and the other is still behind on
+  the earlier read.
 
 ## Rules that must always hold
 1. No block of a read is stale, however the read and the writes overlap: a read goes only to a half
    that has completed every write so far that shares a block with it. It waits only while both
-   halves owe such a write.
+   halves owe such a write. Nor does it share the answer of a read that was sent before such a write.
 2. Each read in my trace is served whole by one half, and has exactly one completion in the report.
+   If it shares, that has the half and the moment of the read that was sent.
 3. Each write goes to both halves, and is done only when both have completed it.
 4. A predicted seek costs the same in both directions, and is free exactly when the head stays put.
-5. Of the halves that may serve a read, the balancer picks the one predicted to serve it soonest.
-6. The comparison is fair: both policies get the same trace, fresh disks and the same rule 1.
+5. Of the halves that may serve a read, the balancer picks the one predicted to serve it soonest,
+   unless the read shares an answer.
+6. The comparison is fair: both policies get the same trace, fresh disks, the same rule 1 and the
+   same rule for sharing.
 7. If a simulator fails or talks nonsense, I get an error and no report.
 8. The built-in disk takes exactly as long over a request as over its blocks one by one, and ends in
    the same state.
+9. Without `--share-reads`, no read shares, and the report, the log and the lines sent to simulators
+   show nothing of sharing.
 
 ## Other rules
 - Time is simulated, so a comparison repeats exactly and doesn't depend on the machine's load.
@@ -24,11 +33,14 @@ There are none.
 - A waiting read also waits for later writes that share a block with it, and writes never wait for
   reads. So blocks that are rewritten without a break keep their readers waiting until the first one.
 - A read counts as held once, however many writes it waits for.
+- A held read can share only once it's released, and then counts as both held and shared. Of the
+  same reads that are released together, the first is sent and the rest share its answer, unless it
+  takes 0 us.
 - A half's queue length includes the request that it's serving, and so does the count of further
   blocks that makes its queue dearer.
 - The prediction uses the built-in disk's speeds, and doesn't learn a custom simulator's.
-- The alternating policy gives a read to the half that didn't get the previous one, starting with a,
-  unless rule 1 forbids that. The predictive policy settles ties in the same way.
+- The alternating policy gives a read to the half that wasn't sent the previous one, starting with
+  a, unless rule 1 forbids that. The predictive policy settles ties in the same way.
 - Within one microsecond, completions come first, then the reads that they release, and then
   arrivals. Reads and arrivals keep the trace's order. A request may take 0 us, and then it too
   completes before the next read is routed.
@@ -42,6 +54,6 @@ There are none.
   the count. A single request of several blocks, even a write, adds the report's column and rows
   about blocks.
 - Percentiles are by nearest rank, and means are rounded to the microsecond.
-- A held read is logged twice: when it's held, and when it's routed. If standard error can't be
-  written, the log is lost and the run carries on.
+- A held read is logged twice: when it's held, and when it's routed or shares. If standard error
+  can't be written, the log is lost and the run carries on.
 - The simulators, and whatever they started, end when the balancer does.
