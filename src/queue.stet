@@ -11,6 +11,10 @@ spec fn Job.writes(self, slot: Int) -> Bool {
   @request.operation == :write and @place.start == slot
 }
 
+pub spec fn Job.reads(self, span: Span) -> Bool {
+  @request.operation == :read and @request.span() == span
+}
+
 pub type Queue {
   // In the order that the half serves them. The first is being served.
   pub readonly jobs: Deque<Job> = Deque(),
@@ -21,6 +25,10 @@ pub type Queue {
   pub readonly extra_blocks: Size = 0,
   // Where the half last said that its head was.
   pub readonly reported_head: Cylinder = 0,
+  // If reads are shared, no two that are queued have the same blocks, and `read_ids` finds each by
+  // its blocks. Otherwise that stays empty.
+  pub readonly shares_reads: Bool,
+  read_ids: Map<Span, Int> = Map(),
 }
   claim every job in @jobs.items() {
     if job.request.operation == :write {
@@ -35,10 +43,35 @@ pub type Queue {
 
   claim @extra_blocks == @jobs.items().sum(job => job.request.count - 1)
 
-pub fn Queue.new(slots: Size) -> Queue {
-  claim result.jobs.size == 0 and result.reported_head == 0
+  claim every span: Span {
+    if @shares_reads {
+      @jobs.items().count(job => job.reads(span)) == if @read_ids.has(span) { 1 } else { 0 }
+    }
+  }
 
-  Queue { write_ends: Peaks.new(slots) }
+  claim every job in @jobs.items() {
+    if @shares_reads and job.request.operation == :read {
+      @read_ids.get(job.request.span()) == job.request.id
+    }
+  }
+
+pub fn Queue.new(slots: Size, shares_reads: Bool = false) -> Queue {
+  claim result.jobs.size == 0 and result.reported_head == 0 and result.shares_reads == shares_reads
+
+  Queue { write_ends: Peaks.new(slots), shares_reads }
+}
+
+pub spec fn Queue.has_read(self, span: Span) -> Bool { @jobs.items().any(job => job.reads(span)) }
+
+// The id of the queued read that has just these blocks.
+pub fn Queue.find_read(self, span: Span) -> Int? {
+  require @shares_reads
+  claim (result is not none) == @has_read(span)
+  claim if result is some(id) {
+    any job in @jobs.items() { job.reads(span) and job.request.id == id }
+  }
+
+  @read_ids.get(span)
 }
 
 pub spec fn Queue.owes_write(self, span: Span) -> Bool {
@@ -77,13 +110,24 @@ pub fn Queue.predicted_head(self) -> Cylinder {
   @jobs.last()?.last_cylinder else @reported_head
 }
 
+// Whether this is a read that should share the answer of a queued one, and not join the queue.
+pub spec fn Queue.would_repeat(self, request: Request) -> Bool {
+  @shares_reads and request.operation == :read and @has_read(request.span())
+}
+
 pub fn Queue.add(edit self, job: Job) {
   require job.place.end <= @write_ends.size
   require job.request.operation is :read or @write_ends.height(job.place.start) == 0
+  proved require not @would_repeat(job.request)
   claim @jobs.items() == old @jobs.items() + [job]
   claim @reported_head == old @reported_head
 
-  if job.request.operation is :write { @write_ends.set(job.place.start, job.place.end) }
+  if job.request.operation is :write {
+    @write_ends.set(job.place.start, job.place.end)
+  } else if @shares_reads {
+    @read_ids[job.request.span()] = job.request.id
+  }
+
   @extra_blocks += job.request.count - 1
   @jobs.push_back(job)
 }
@@ -97,6 +141,11 @@ pub fn Queue.complete_first(edit self, head: Cylinder) -> Job {
   job = @jobs.pop_front() else panic("the queue has a job")
   @reported_head = head
   @extra_blocks -= job.request.count - 1
-  if job.request.operation is :write { @write_ends.set(job.place.start, 0) }
+  if job.request.operation is :write {
+    @write_ends.set(job.place.start, 0)
+  } else if @shares_reads {
+    _ = @read_ids.swap_remove(job.request.span())
+  }
+
   job
 }
