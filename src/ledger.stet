@@ -6,7 +6,11 @@ pub type ServedBy = one(Half) | both
 
 pub data Outcome { served_by: ServedBy, done: Micros }
 
-// When each half completed one request.
+// At the moment `at`, a read joined the one at position `source` in the trace, which this half had
+// been sent and hadn't completed.
+pub data Share { source: Size, half: Half, at: Micros }
+
+// When each half completed one request. Neither completes a read that shares an answer.
 pub type Progress {
   pub readonly operation: Operation,
   pub readonly on_a: Micros? = none,
@@ -76,11 +80,24 @@ pub fn Progress.outcome(self) -> Outcome? {
   }
 }
 
-// Call this once the halves have nothing left to do.
-pub fn outcomes(ledger: [Progress]) -> List<Outcome> {
-  proved require every progress in ledger { progress.outcome() is not none }
-  claim result.size == ledger.size
-  claim every index in 0..ledger.size { ledger[index].outcome() == result[index] }
+// Call this once the halves have nothing left to do. `shares` has the reads that weren't sent, by
+// their positions in the ledger.
+pub fn outcomes(ledger: [Progress], shares: Map<Size, Share>) -> List<Outcome> {
+  proved require every index in 0..ledger.size {
+    ledger.get(answered_by(index, shares))?.outcome() is not none
+  }
 
-  ledger.map(progress => progress.outcome() else panic("a request was never completed"))
+  claim result.size == ledger.size
+  claim every index in 0..ledger.size {
+    ledger[shares.get(index)?.source else index].outcome() == result[index]
+  }
+
+  List.filled_by(ledger.size, index => {
+    ledger[answered_by(index, shares)].outcome() else panic("a request was never completed")
+  })
+}
+
+// The position of the request that was sent for this one.
+fn answered_by(index: Size, shares: Map<Size, Share>) -> Size {
+  shares.get(index)?.source else index
 }

@@ -5,7 +5,7 @@ test "a write is done when the slower half completes it" {
   expect write.outcome() is none and not write.awaits(first)
 
   write.complete(first.other(), 25)
-  expect outcomes([write]) == [Outcome { served_by: :both, done: 25 }]
+  expect outcomes([write], Map()) == [Outcome { served_by: :both, done: 25 }]
 }
 
 test "a read has one completion, and accepts no other" {

@@ -8,7 +8,8 @@ import ./trace { Access }
 // `heads` in the same way, where none means the cylinder of the request's last block.
 pub data Habits { times: List<Int>, heads: List<Int?> = [none] }
 
-pub data Expected { outcomes: List<Outcome?>, held_reads: Int }
+// `sources` has, for each read that shares, the position of the read that was sent.
+pub data Expected { outcomes: List<Outcome?>, held_reads: Int, sources: List<Int?> }
 
 // `queue` holds positions in the trace, and `worked` is the time spent on the first of them.
 type Disk { habits: Habits, queue: List<Int> = [], served: Int = 0, worked: Int = 0, head: Int = 0 }
@@ -16,26 +17,35 @@ type Disk { habits: Habits, queue: List<Int> = [], served: Int = 0, worked: Int 
 type Model {
   trace: [Access],
   policy: Policy,
+  shares_reads: Bool,
   disks: List<Disk>,
   outcomes: List<Outcome?>,
+  sources: List<Int?>,
+  // The reads that were already sent when a write of one of their blocks arrived.
+  overwritten: List<Int> = [],
   last_reader: Int = 1,
   waiting: List<Int> = [],
   held_reads: Int = 0,
 }
 
 // The disks have 100 cylinders of 10 blocks.
-pub fn run(trace: [Access], policy: Policy, a: Habits, b: Habits) -> Expected {
+pub fn run(trace: [Access], policy: Policy, shares_reads: Bool, a: Habits, b: Habits) -> Expected {
   disks: List<Disk> = [Disk { habits: a }, Disk { habits: b }]
-  var model = Model { trace, policy, disks, outcomes: trace.map(_ => none) }, now = 0
+  var model = Model {
+    trace,
+    policy,
+    shares_reads,
+    disks,
+    outcomes: trace.map(_ => none),
+    sources: trace.map(_ => none),
+  }
+
+  var now = 0
   while model.outcomes.has(none) {
     model.settle(now)
     for index, access in trace {
       if access.arrival != now { continue }
-      if access.operation is :write {
-        for edit disk in model.disks { disk.queue.push(index) }
-      } else {
-        model.route(index)
-      }
+      if access.operation is :write { model.write(index) } else { model.route(index) }
 
       model.settle(now)
     }
@@ -47,7 +57,7 @@ pub fn run(trace: [Access], policy: Policy, a: Habits, b: Habits) -> Expected {
     now += 1
   }
 
-  Expected { outcomes: model.outcomes, held_reads: model.held_reads }
+  Expected { outcomes: model.outcomes, held_reads: model.held_reads, sources: model.sources }
 }
 
 fn Disk.is_finishing(self) -> Bool {
@@ -77,6 +87,9 @@ fn Model.finish(edit self, side: Int, now: Int) {
   disk.worked = 0
   if @trace[index].operation is :read {
     @outcomes[index] = Outcome { served_by: :one(if side == 0 { :a } else { :b }), done: now }
+    for other, source in @sources {
+      if source == index { @outcomes[other] = @outcomes[index] }
+    }
   } else if not @disks[1 - side].queue.has(index) {
     @outcomes[index] = Outcome { served_by: :both, done: now }
   }
@@ -100,8 +113,28 @@ fn share_a_block(one: Access, other: Access) -> Bool {
   false
 }
 
+fn Model.reads_in_flight(self) -> List<Int> {
+  (@disks[0].queue + @disks[1].queue).filter(queued => @trace[queued].operation is :read)
+}
+
+fn Model.write(edit self, index: Int) {
+  @overwritten += @reads_in_flight().filter(sent => share_a_block(@trace[sent], @trace[index]))
+  for edit disk in @disks { disk.queue.push(index) }
+}
+
 fn Model.route(edit self, index: Int) {
   allowed = @allowed_sides(index)
+  if @shares_reads and not allowed.is_empty() {
+    for sent in @reads_in_flight() {
+      is_same =
+        @trace[sent].block == @trace[index].block and @trace[sent].count == @trace[index].count
+      if is_same and not @overwritten.has(sent) {
+        @sources[index] = sent
+        return
+      }
+    }
+  }
+
   side = allowed.min_by(side => if @policy is :predictive { @cost(side, index) } else { 0 }) else {
     @waiting.push(index)
     @held_reads += 1

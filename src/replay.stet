@@ -5,7 +5,7 @@ import logging
 import ./disk { Geometry, Micros, Span }
 import ./history { fits_trace, is_from, recorded, reports_reads, reports_writes }
 import ./layout { Layout }
-import ./ledger { Outcome, Progress }
+import ./ledger { Outcome, Progress, Share }
 import ./policy { Forecast, Policy, predicted_cost }
 import ./protocol { Half, Halves, Request }
 import ./queue { Job, Queue }
@@ -14,12 +14,14 @@ import ./trace { Access }
 import ./waiting { Waiting }
 
 // `outcomes` is in the trace's order. `held_reads` counts the reads that had to wait for a write.
-pub data Run { outcomes: List<Outcome>, held_reads: Int }
+// `shares` has the reads for which nothing was sent, by their positions in the trace.
+pub data Run { outcomes: List<Outcome>, held_reads: Int, shares: Map<Size, Share> = Map() }
 
 type Replay {
   accesses: [Access],
   geometry: Geometry,
   policy: Policy,
+  shares_reads: Bool,
   a: Side,
   b: Side,
   now: Micros = 0,
@@ -28,6 +30,7 @@ type Replay {
   ledger: List<Progress> = [],
   waiting: Waiting,
   held_reads: Int = 0,
+  shares: Map<Size, Share> = Map(),
 }
   // The clock never passes a completion that hasn't been handled.
   claim @a.is_in_step(@now) and @b.is_in_step(@now)
@@ -57,7 +60,12 @@ type Replay {
   claim @waiting.layout.fits(@accesses)
   claim has_right_places(@a.queue, @waiting.layout) and has_right_places(@b.queue, @waiting.layout)
 
-pub fn run(accesses: [Access], geometry: Geometry, policy: Policy) -> Run {
+pub fn run(
+  accesses: [Access],
+  geometry: Geometry,
+  policy: Policy,
+  shares_reads: Bool = false,
+) -> Run {
   proved require trace.is_valid(accesses, geometry)
   claim never uses Halves.send except [Side.send]
   claim never uses Side.send except [Replay.route_read, Replay.mirror_write]
@@ -99,8 +107,9 @@ pub fn run(accesses: [Access], geometry: Geometry, policy: Policy) -> Run {
     accesses,
     geometry,
     policy,
-    a: Side.new(accesses.size),
-    b: Side.new(accesses.size),
+    shares_reads,
+    a: Side.new(accesses.size, shares_reads),
+    b: Side.new(accesses.size, shares_reads),
     waiting: Waiting.new(Layout.of(accesses)),
   }
 
@@ -150,7 +159,7 @@ fn Replay.results(self) -> Run {
       and time == @b.history.finish_time(position)
   }
 
-  Run { outcomes: ledger.outcomes(@ledger), held_reads: @held_reads }
+  Run { outcomes: ledger.outcomes(@ledger, @shares), held_reads: @held_reads, shares: @shares }
 }
 
 fn Replay.side(self, half: Half) -> edit Side {
@@ -222,7 +231,7 @@ fn Replay.route_earliest(edit self, edit released: Heap<Size>) {
 
   // This read is in hand, so it hasn't been sent.
   prove @copies_of_read(index) == 0
-  @route_read(@job(index))
+  @share_or_route(@job(index))
 }
 
 fn is_earlier(index: Size, other: Size) -> Bool { index < other }
@@ -309,7 +318,7 @@ fn Replay.admit_next(edit self) {
   job = @job(@ledger.size)
   @ledger.push(Progress.new(job.request.operation))
   match job.request.operation {
-    :read => @route_read(job)
+    :read => @share_or_route(job)
     :write => @mirror_write(job)
   }
 }
@@ -337,6 +346,28 @@ fn Replay.mirror_write(edit self, job: Job) {
 
   @a.send(:a, job)
   @b.send(:b, job)
+}
+
+fn Replay.share_or_route(edit self, job: Job) {
+  if @find_share(job) is some(share) {
+    @shares[job.request.id - 1] = share
+  } else {
+    @route_read(job)
+  }
+}
+
+// Looks for a queued read whose answer this one may share. If its half owes a write of any of
+// these blocks, that write came after it, and its answer will be stale.
+fn Replay.find_share(self, job: Job) -> Share? {
+  if not @shares_reads { return none }
+  for half in Half.all {
+    backlog = @side(half).queue
+    if backlog.find_read(job.request.span()) is some(id) and backlog.is_up_to_date(job.place) {
+      return Share { source: id - 1, half, at: @now }
+    }
+  }
+
+  none
 }
 
 fn Replay.route_read(edit self, job: Job) {

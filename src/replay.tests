@@ -155,6 +155,58 @@ test "an idle half is judged by where it said that its head was"
     == [outcome(:one(:b), 1_100), outcome(:one(expected), 2_100)]
 }
 
+fn run_sharing(accesses: [Access]) -> Run {
+  run(accesses, geometry, each(Policy.all), shares_reads: true)
+}
+
+fn ids_sent() -> List<Int> { Halves.send.calls.map(call => call.args.request.id) }
+
+test "a read shares the answer of the same read until that's complete, and takes no turn" {
+  found = run_sharing([access(0, :read, 5), access(99, :read, 5), access(100, :read, 5)])
+  expect found.outcomes == [outcome(:one(:a), 100), outcome(:one(:a), 100), outcome(:one(:b), 400)]
+  expect found.shares == Map.of_pairs([(Size(1), Share { source: 0, half: :a, at: 99 })])
+  expect ids_sent() == [1, 3]
+}
+
+test "a read doesn't share an answer that a write has made stale"
+    with Halves = halves(steady(300), steady(100)) {
+  // Half b completes the write at 110, while half a is still on the first read.
+  arrival = each(20, 110)
+  found = run_sharing([
+    access(0, :read, 5, count: 3),
+    access(10, :write, each(5, 7)),
+    access(arrival, :read, 5, count: 3),
+    access(120, :read, 5, count: 3),
+  ])
+
+  expect found.outcomes[2..] == [outcome(:one(:b), 210), outcome(:one(:b), 210)]
+  expect ids_sent() == [1, 2, 2, 3]
+}
+
+test "a write of other blocks doesn't stop a read from sharing" {
+  found = run_sharing([access(0, :read, 5), access(10, :write, each(4, 6)), access(20, :read, 5)])
+  expect found.outcomes[2] == outcome(:one(:a), 100) and found.held_reads == 0
+}
+
+test "a read that has shared doesn't wait for a later write" {
+  found = run_sharing([access(0, :read, 5), access(10, :read, 5), access(10, :write, 5)])
+  expect found.outcomes[1] == outcome(:one(:a), 100) and found.held_reads == 0
+}
+
+test "a read that takes no time is complete before the next could share it"
+    with Halves = halves(Habits { times: [100, 0, 10] }, steady(300)) {
+  found = run_sharing([
+    access(0, :write, 5),
+    access(1, :read, 5),
+    access(2, :read, 5),
+    access(3, :read, 5),
+  ])
+
+  expect found.outcomes[1..]
+    == [outcome(:one(:a), 100), outcome(:one(:a), 110), outcome(:one(:a), 110)]
+  expect found.held_reads == 3 and ids_sent() == [1, 1, 2, 3]
+}
+
 table Nonsense | completion: Completion                               | reason: Str {
   wrong_id     | Completion { id: 2, took: 1, head: 0 }               | "completed request 2 when 1 was next"
   off_disk     | Completion { id: 1, took: 1, head: 100 }             | "left its head on cylinder 100, which doesn't exist"
@@ -290,6 +342,34 @@ test "a read is served whole and once, and a write ends with the slower half" (
   }
 }
 
+test "a read that shares gets an answer that was asked for after its writes were complete" (
+  steps: FewSteps,
+  policy: Policy,
+  pace_a: Pace,
+  pace_b: Pace,
+) {
+  with Halves = halves(habits(pace_a), habits(pace_b)) {
+    // Every other step is repeated, so that many reads come twice, some with a write in between.
+    accesses = trace_of(steps.chunks(2).list().flat_map(pair => pair + [pair[0]]))
+    found = run(accesses, geometry, policy, shares_reads: true)
+    for index, share in found.shares {
+      expect not ids_sent().has(index + 1)
+      [call] = Halves.send.calls.filter(call => call.args.request.id == share.source + 1)
+        else panic("the source is sent once")
+      (half, sent) = (call.args.half, call.args.request)
+      expect sent.operation is :read and sent.span() == accesses[index].span()
+      expect found.outcomes[index].served_by == :one(half)
+      expect found.outcomes[index].done == completion_time(half, sent.id)
+      for position, earlier in accesses[..index] {
+        expect earlier.operation is :read
+          or earlier.block + earlier.count <= sent.block
+          or sent.block + sent.count <= earlier.block
+          or (completion_time(half, position + 1) is some(time) and time <= sent.sent)
+      }
+    }
+  }
+}
+
 test "a replay matches the slow model" (
   steps: List<Step>,
   policy: Policy,
@@ -310,11 +390,24 @@ test "an overloaded replay matches the slow model" (seed: Size, policy: Policy) 
   expect_as_model(accesses, policy, steady(1 + rng.below(2)), steady(1 + rng.below(2)))
 }
 
+// The same few reads come again and again, between rare writes, and one half falls far behind.
+test "a replay of repeated reads matches the slow model" (seed: Size, policy: Policy) {
+  var rng = random.new(seed), accesses = List<Access>()
+  for index in 0..80 {
+    operation: Operation = if rng.below(6) == 0 { :write } else { :read }
+    accesses.push(access(index, operation, 8 + rng.below(3), count: 1 + rng.below(2)))
+  }
+
+  expect_as_model(accesses, policy, steady(rng.below(8)), steady(rng.below(8)))
+}
+
 fn expect_as_model(accesses: [Access], policy: Policy, a: Habits, b: Habits) {
+  shares_reads = each(false, true)
   with Halves = halves(a, b) {
-    found = run(accesses, geometry, policy)
-    expected = model.run(accesses, policy, a, b)
+    found = run(accesses, geometry, policy, shares_reads)
+    expected = model.run(accesses, policy, shares_reads, a, b)
     expect found.outcomes.map(outcome => some(outcome)) == expected.outcomes
     expect found.held_reads == expected.held_reads
+    for index, source in expected.sources { expect found.shares.get(index)?.source == source }
   }
 }

@@ -64,7 +64,9 @@ spec fn Side.can_be_next(self, completion: Completion, geometry: Geometry) -> Bo
     and max(request.sent, @free_since) + completion.took <= Int.max_value()
 }
 
-pub fn Side.new(slots: Size) -> Side { Side { queue: Queue.new(slots) } }
+pub fn Side.new(slots: Size, shares_reads: Bool) -> Side {
+  Side { queue: Queue.new(slots, shares_reads) }
+}
 
 // Every request reaches a half through here, and no read reaches one that owes a write of any of
 // its blocks.
@@ -72,6 +74,7 @@ pub fn Side.send(edit self, half: Half, job: Job) {
   proved require job.request.operation == :write or not @queue.owes_write(job.request.span())
   proved require job.request.operation == :read or @history.all_precede(job.request)
   proved require job.request.sent >= @free_since and @history.times_sent(job.request.id) == 0
+  proved require not @queue.would_repeat(job.request)
   claim before Halves.send(to, request) { to == half and request == job.request }
   claim @queue.jobs.items() == old @queue.jobs.items() + [job]
   claim Halves.send(half, job.request) called and Halves.send.calls.size == 1
