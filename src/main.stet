@@ -28,6 +28,7 @@ type Subcommand =
 data ReplayOptions {
   summary: Bool,            // leave out the line for each request
   log: Bool,                // write each routing decision to standard error, as JSON
+  share_reads: Bool,        // let a read share the answer of the same read in flight
   simulator: cli.Setting?,  // run this program for each half, in place of the built-in one
   timeout: Timeout = 1m,    // how long a simulator may take to answer, in real time
 }
@@ -85,10 +86,11 @@ fn run_policy(
   options: ReplayOptions,
 ) -> Run {
   proved require trace.is_valid(accesses, geometry)
-  claim before replay.run(replayed, shape, chosen) {
+  claim before replay.run(replayed, shape, chosen, shares_reads) {
     replayed == accesses
       and shape == geometry
       and chosen == policy
+      and shares_reads == options.share_reads
       and Processes.start returned _
       and replay.run never called
   }
@@ -105,7 +107,10 @@ fn run_policy(
   var halves =
     Processes.start(options.timeout, half => simulator_command(options.simulator, geometry, half))
   logger = JsonLines { min_level: if options.log { :debug } else { :info } }
-  run = with Halves = edit halves, Log = logger { replay.run(accesses, geometry, policy) }
+  run = with Halves = edit halves, Log = logger {
+    replay.run(accesses, geometry, policy, options.share_reads)
+  }
+
   halves.finish()
   run
 }
@@ -144,6 +149,7 @@ fn compare_policies(file: cli.FileOrDash, geometry: Geometry, options: ReplayOpt
     accesses,
     predictive: run_policy(accesses, geometry, :predictive, options),
     alternating: run_policy(accesses, geometry, :alternating, options),
+    shares_reads: options.share_reads,
   } catch HalfFailed(e) {
     return io.report(run_failed, "mirror: half {e.half} {system.unquoted_line(e.reason)}")
   }

@@ -7,8 +7,12 @@ import ./replay { Run }
 import ./statistics { summarize }
 import ./trace { Access }
 
-pub data Comparison { accesses: [Access], predictive: Run, alternating: Run }
-  where predictive.outcomes.size == accesses.size and alternating.outcomes.size == accesses.size
+pub data Comparison {
+  accesses: [Access],
+  predictive: Run,
+  alternating: Run,
+  shares_reads: Bool = false,
+} where predictive.outcomes.size == accesses.size and alternating.outcomes.size == accesses.size
 
 const usual_headings: List<Text> = [
   "request", "arrival_us", "operation", "block", "half", "latency_us", "alt_half", "alt_latency_us",
@@ -94,6 +98,10 @@ pub fn Comparison.summary(self) -> Text {
   }
 
   rows.push(["reads held for a write", "{@predictive.held_reads}", "{@alternating.held_reads}"])
+  if @shares_reads {
+    rows.push(["reads shared", "{@predictive.shares.size}", "{@alternating.shares.size}"])
+  }
+
   for operation in Operation.all { rows.append(@latency_rows(operation)) }
 
   counts =

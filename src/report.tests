@@ -1,5 +1,5 @@
 import ./disk { BlockCount }
-import ./ledger { Outcome }
+import ./ledger { Outcome, Share }
 
 fn access(arrival: Micros, operation: Operation, block: Size, count: BlockCount = 1) -> Access {
   Access { arrival, operation, block, count, cylinder: 0, last_cylinder: 0 }
@@ -55,6 +55,13 @@ test "the summary has the split and the comparison" {
     predictive reads: 1 faster, 0 slower, 2 the same
 
     """
+}
+
+test "each policy has its own count of shared reads" {
+  var predictive = sample().predictive
+  predictive.shares[3] = Share { source: 2, half: :a, at: 30 }
+  summary = Comparison { ..sample(), predictive, shares_reads: true }.summary()
+  expect summary.lines()[5].words().list().join(" ") == "reads shared 1 0"
 }
 
 test "an empty trace has no latencies" {
