@@ -588,3 +588,21 @@ test "--log has the count of each read of several blocks, and what a long queue 
     expect records[0].at("a_cost_us").int() == 9_195 + 3 * 6
   })
 }
+
+test "--log has a record of each read that shares, in place of its routing" with scenarios {
+  with_tool(() => {
+    input = "0 write 5000\n100 read 5000\n200 read 5000\n300 read 7 8\n400 read 7 8\n"
+    lines = run_command("replay - --share-reads --log", input).stderr.lines()
+    expect lines.size == 12
+    for index, policy in ["predictive", "alternating"] {
+      records = lines[6 * index..6 * index + 6].map(line => line.cut_text(`"msg":`).1 else line)
+      expect records.map(record => record.split('"').get(1) else record)
+        == ["read held", "read held", "read routed", "read shared", "read routed", "read shared"]
+
+      start = `"read shared","policy":"` + policy
+      expect records[3]
+        == start + `","half":"a","request":5,"at_us":400,"block":7,"blocks":8,"with":4}`
+      expect records[5] == start + `","half":"b","request":3,"at_us":3006,"block":5000,"with":2}`
+    }
+  })
+}

@@ -350,6 +350,7 @@ fn Replay.mirror_write(edit self, job: Job) {
 
 fn Replay.share_or_route(edit self, job: Job) {
   if @find_share(job) is some(share) {
+    if Log.is_enabled(:debug) { log_share(@policy, job.request, share) }
     @shares[job.request.id - 1] = share
   } else {
     @route_read(job)
@@ -460,15 +461,27 @@ fn Replay.forecast(self, half: Half, job: Job) -> Forecast {
   }
 }
 
-fn log_decision(policy: Policy, job: Job, choice: Half?, on_a: Forecast, on_b: Forecast) {
-  var fields: List<(LogLine, LogLine)> = [("policy", "{policy}")]
+// The numbers that every record of a read begins with.
+fn log_numbers(request: Request) -> List<(LogLine, Int)> {
   var numbers: List<(LogLine, Int)> = [
-    ("request", job.request.id),
-    ("at_us", job.request.sent),
-    ("block", job.request.block),
+    ("request", request.id),
+    ("at_us", request.sent),
+    ("block", request.block),
   ]
 
-  if job.request.count > 1 { numbers.push(("blocks", job.request.count)) }
+  if request.count > 1 { numbers.push(("blocks", request.count)) }
+  numbers
+}
+
+fn log_share(policy: Policy, request: Request, share: Share) {
+  var numbers = log_numbers(request)
+  numbers.push(("with", share.source + 1))
+  logging.log(:debug, "read shared", [("policy", "{policy}"), ("half", "{share.half}")], numbers)
+}
+
+fn log_decision(policy: Policy, job: Job, choice: Half?, on_a: Forecast, on_b: Forecast) {
+  var fields: List<(LogLine, LogLine)> = [("policy", "{policy}")]
+  var numbers = log_numbers(job.request)
   numbers.push(("cylinder", job.cylinder))
   if choice is some(half) {
     fields.push(("half", "{half}"))
