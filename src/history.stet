@@ -1,6 +1,7 @@
 // What passed between the balancer and each half, and the rules that it has to keep. Only claims
 // use this, and it's never built.
-import ./ledger { Outcome }
+import ./disk { Span }
+import ./ledger { Outcome, Share }
 import ./protocol { Completion, Half, Halves, Request }
 import ./trace { Access }
 
@@ -79,6 +80,39 @@ pub spec fn History.has_no_stale_read(self) -> Bool {
   }
 }
 
+// Whether the share's source is a read of just these blocks, which this half got after every write
+// that overlaps them and came before the sharing read, in the trace or on the clock. `index` is
+// that read's position in the trace.
+pub spec fn History.has_fresh_source(self, index: Int, span: Span, share: Share) -> Bool {
+  @times_sent(share.source + 1) > 0 and every read_at, read in @requests {
+    if read.id == share.source + 1 {
+      read.operation == :read
+        and read.span() == span
+        and read.sent <= share.at
+        and every write_at, write in @requests {
+          came_first = write.id <= index or write.sent < share.at
+          if write.operation == :write and write.span().overlaps(span) and came_first {
+            write_at < read_at
+          }
+        }
+    }
+  }
+}
+
+// Whether that holds of each read that shares an answer from this half.
+pub spec fn has_fresh_sources(
+  shares: Map<Size, Share>,
+  accesses: [Access],
+  half: Half,
+  history: History,
+) -> Bool {
+  every index, share in shares {
+    if share.half == half {
+      accesses.get(index) is some(access) and history.has_fresh_source(index, access.span(), share)
+    }
+  }
+}
+
 // Whether this request is later in the trace than any so far, and no earlier on the clock.
 pub spec fn History.all_precede(self, request: Request) -> Bool {
   every earlier in @requests { earlier.id < request.id and earlier.sent <= request.sent }
@@ -92,6 +126,16 @@ pub spec fn reports_reads(outcomes: [Outcome], half: Half, history: History) -> 
         and outcome.served_by == :one(half)
         and outcome.done == history.finish_time(position)
     }
+  }
+}
+
+// Whether each read that shares has the outcome of the read that was sent.
+pub spec fn reports_shares(outcomes: [Outcome], shares: Map<Size, Share>) -> Bool {
+  every index, share in shares {
+    outcomes.get(index) is some(outcome)
+      and outcomes.get(share.source) == outcome
+      and outcome.served_by == :one(share.half)
+      and outcome.done >= share.at
   }
 }
 

@@ -3,7 +3,9 @@ part replay_state
 
 import logging
 import ./disk { Geometry, Micros, Span }
-import ./history { fits_trace, is_from, recorded, reports_reads, reports_writes }
+import ./history {
+  fits_trace, has_fresh_sources, is_from, recorded, reports_reads, reports_shares, reports_writes,
+}
 import ./layout { Layout }
 import ./ledger { Outcome, Progress, Share }
 import ./policy { Forecast, Policy, predicted_cost }
@@ -56,6 +58,21 @@ type Replay {
     }
   }
 
+  // A read shares only if that was asked for, and only an answer that's fresh and still to come.
+  claim @a.queue.shares_reads == @shares_reads and @b.queue.shares_reads == @shares_reads
+  claim every index, share in @shares {
+    @shares_reads
+      and index < @ledger.size
+      and @accesses[index].operation == :read
+      and @accesses[index].arrival <= share.at <= @now
+      and share.source < @ledger.size
+  }
+  claim has_fresh_sources(@shares, @accesses, :a, @a.history)
+  claim has_fresh_sources(@shares, @accesses, :b, @b.history)
+  claim every _, share in @shares {
+    if @ledger.get(share.source)?.on(share.half) is some(done) { share.at <= done }
+  }
+
   // The queues compare places, which overlap exactly when their requests share a block.
   claim @waiting.layout.fits(@accesses)
   claim has_right_places(@a.queue, @waiting.layout) and has_right_places(@b.queue, @waiting.layout)
@@ -75,12 +92,17 @@ pub fn run(
     recorded(:a).has_no_stale_read() and recorded(:b).has_no_stale_read()
   }
 
-  // Each write goes once to each half, each read goes once to one half, and nothing else is sent.
+  // Each write goes once to each half, each read goes once to one half unless it shares, and
+  // nothing else is sent.
   claim if succeeds {
     every index, access in accesses {
       to_a = recorded(:a).times_sent(index + 1)
       to_b = recorded(:b).times_sent(index + 1)
-      if access.operation == :write { to_a == 1 and to_b == 1 } else { to_a + to_b == 1 }
+      if access.operation == :write {
+        to_a == 1 and to_b == 1
+      } else {
+        to_a + to_b == if result.shares.has(index) { 0 } else { 1 }
+      }
     }
   }
 
@@ -99,6 +121,24 @@ pub fn run(
   }
 
   claim if succeeds { reports_writes(result.outcomes, recorded(:a), recorded(:b)) }
+
+  // Only reads share, and only if that was asked for. Each has the outcome of a read that was sent
+  // after the writes that it has to see, and so, as above, once they were complete.
+  claim if succeeds {
+    every index, share in result.shares {
+      shares_reads
+        and accesses.get(index) is some(access)
+        and access.operation == :read
+        and access.arrival <= share.at
+    }
+  }
+
+  claim if succeeds {
+    has_fresh_sources(result.shares, accesses, :a, recorded(:a))
+      and has_fresh_sources(result.shares, accesses, :b, recorded(:b))
+  }
+
+  claim if succeeds { reports_shares(result.outcomes, result.shares) }
 
   // Nothing is done before it arrives, and only a write is served by both halves.
   claim if succeeds { fits_trace(result.outcomes, accesses) }
@@ -122,6 +162,7 @@ pub fn run(
     invariant replay.policy == policy
       and replay.geometry == geometry
       and replay.accesses == accesses
+    invariant replay.shares_reads == shares_reads
 
     replay.advance(until: access.arrival)
     replay.admit_next()
@@ -141,6 +182,7 @@ fn Replay.results(self) -> Run {
   claim reports_reads(result.outcomes, :a, @a.history)
     and reports_reads(result.outcomes, :b, @b.history)
   claim reports_writes(result.outcomes, @a.history, @b.history)
+  claim identical(result.shares, @shares) and reports_shares(result.outcomes, @shares)
   claim fits_trace(result.outcomes, @accesses)
 
   // No half owes a write now, so every held read has been released.
@@ -349,6 +391,34 @@ fn Replay.mirror_write(edit self, job: Job) {
 }
 
 fn Replay.share_or_route(edit self, job: Job) {
+  proved require job.request.operation == :read and @is_new(job)
+
+  // Whatever it may share isn't complete by now.
+  proved require @is_done_until(@now)
+
+  // This read is sent, held or shares, once, and no other request does.
+  claim every index in 0..@accesses.size {
+    @copies_of_read(index)
+      == (old self).copies_of_read(index) + if index == job.request.id - 1 { 1 } else { 0 }
+  }
+
+  claim every id: Int {
+    if id != job.request.id {
+      @a.history.times_sent(id) == (old @a.history).times_sent(id)
+        and @b.history.times_sent(id) == (old @b.history).times_sent(id)
+    }
+  }
+
+  claim if (old self).holds_only_what_it_must() { @holds_only_what_it_must() }
+  claim @has_recorded_calls(old self)
+  claim @completions_left() == (old self).completions_left()
+
+  // It shares whenever it can, and then nothing is sent and nothing else changes.
+  claim @shares.has(job.request.id - 1) == (old self).can_share(job.request.span())
+  claim if (old self).can_share(job.request.span()) {
+    Halves.send never called and identical(self, Replay { ..old self, shares: @shares })
+  }
+
   if @find_share(job) is some(share) {
     if Log.is_enabled(:debug) { log_share(@policy, job.request, share) }
     @shares[job.request.id - 1] = share
@@ -360,6 +430,17 @@ fn Replay.share_or_route(edit self, job: Job) {
 // Looks for a queued read whose answer this one may share. If its half owes a write of any of
 // these blocks, that write came after it, and its answer will be stale.
 fn Replay.find_share(self, job: Job) -> Share? {
+  proved require @is_new(job)
+  claim (result is not none) == @can_share(job.request.span())
+  claim if result is some(share) {
+    share.at == @now
+      and share.source < @ledger.size
+      and @ledger[share.source].on(share.half) is none
+      and @side(share.half).history.has_fresh_source(job.request.id - 1, job.request.span(), share)
+  }
+
+  proof places_tell_overlaps(self, :a)
+  proof places_tell_overlaps(self, :b)
   if not @shares_reads { return none }
   for half in Half.all {
     backlog = @side(half).queue
@@ -373,6 +454,7 @@ fn Replay.find_share(self, job: Job) -> Share? {
 
 fn Replay.route_read(edit self, job: Job) {
   proved require job.request.operation == :read and @is_new(job)
+  proved require not @can_share(job.request.span())
 
   // The queues that it's routed by hold nothing that's complete by now.
   proved require @is_done_until(@now)
@@ -407,6 +489,7 @@ fn Replay.route_read(edit self, job: Job) {
   }
 
   claim if Halves.send never called { @turn == old @turn }
+  claim identical(@shares, old @shares)
 
   on_a = @forecast(:a, job)
   on_b = @forecast(:b, job)
@@ -420,6 +503,13 @@ fn Replay.route_read(edit self, job: Job) {
     @waiting.hold(job.request.id - 1)
     @held_reads += 1
   }
+}
+
+// Whether a half has a read of just these blocks in its queue, and no write of any of them.
+spec fn Replay.can_share(self, span: Span) -> Bool {
+  @shares_reads
+    and ((@a.queue.has_read(span) and not @a.queue.owes_write(span))
+      or (@b.queue.has_read(span) and not @b.queue.owes_write(span)))
 }
 
 spec fn Replay.must_wait(self, span: Span) -> Bool {

@@ -7,8 +7,8 @@ spec fn Replay.has_recorded_calls(self, start: Replay) -> Bool {
     and @b.history == start.b.history.then(recorded(:b))
 }
 
-// Whether this is a job for an access that has arrived and isn't sent or waiting, made at this
-// moment.
+// Whether this is a job for an access that has arrived and isn't sent, waiting or sharing, made at
+// this moment.
 spec fn Replay.is_new(self, job: Job) -> Bool {
   job.request.sent == @now
     and job.request.id <= @ledger.size
@@ -19,6 +19,7 @@ spec fn Replay.is_new(self, job: Job) -> Bool {
     and @a.history.times_sent(job.request.id) == 0
     and @b.history.times_sent(job.request.id) == 0
     and not @waiting.has(job.request.id - 1)
+    and not @shares.has(job.request.id - 1)
 }
 
 // Whether all that's left in both queues is known to complete after this moment.
@@ -30,15 +31,16 @@ spec fn Replay.is_completion_due(self) -> Bool {
   @a.next_finish?.at == @now or @b.next_finish?.at == @now
 }
 
-// How many times the read at this position in the trace has been sent, or is waiting to be.
+// How many times the read at this position in the trace has been sent, is waiting or has shared.
 spec fn Replay.copies_of_read(self, index: Int) -> Int {
   @a.history.times_sent(index + 1)
     + @b.history.times_sent(index + 1)
-    + if @waiting.has(index) { 1 } else { 0 }
+    + (if @waiting.has(index) { 1 } else { 0 })
+    + (if Size.of(index) is some(key) and @shares.has(key) { 1 } else { 0 })
 }
 
-// Whether each write so far has gone once to each half, and each read has gone to one or is
-// waiting. `in_hand` has the reads that are about to be routed.
+// Whether each write so far has gone once to each half, and each read has gone to one, is
+// waiting or has shared. `in_hand` has the reads that are about to be routed.
 spec fn Replay.has_placed_all(self, in_hand: [Size]) -> Bool {
   every index, access in @accesses {
     if index < @ledger.size {
