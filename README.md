@@ -37,11 +37,30 @@ read of several blocks have its `blocks` too.
 |-|-|
 | `--summary` | Leaves out the line for each request |
 | `--log` | Writes each routing decision, with both halves' predicted costs, to standard error as JSON |
+| `--share-reads` | Lets repeated reads share one answer, under both policies (see below) |
 | `--cylinders N`, `--blocks-per-cylinder N` | Sets the disks' shape (10,000 and 1,000 by default) |
 | `--simulator PROGRAM` | Runs your program for each half, in place of the built-in `tmp/main disk` |
 | `--timeout TIME` | Sets how long a simulator may take to answer, in real time (1m by default) |
 
 It exits with 2 for a bad trace or option, and with 1 and no report if a simulator fails.
+
+## Sharing reads
+
+With `--share-reads`, a read that would be routed shares the answer of another read instead, if that
+has the same first block and count, has been sent to a half and isn't complete yet. The policy isn't
+asked. Any number of reads may share one answer, but reads that merely overlap don't.
+
+**An answer is never shared across a write.** If a write of any of its blocks has arrived since the
+other read was sent, that answer is stale, so the later read waits or is routed as usual.
+
+Nothing is sent for a read that shares, and it changes no queue, cost, predicted head or turn. It's
+done when the other read is. The report gives it that read's half and a latency from its own arrival,
+and counts it like any other read. The summary gains a row, `reads shared`, of the reads for which
+nothing was sent.
+
+With `--log`, such a read has a record `read shared` in place of `read routed`. That has `policy`,
+`half`, `request`, `at_us`, `block`, `blocks` if there are several, and `with`, the number of the
+request that was sent.
 
 ## The prediction
 
@@ -72,21 +91,25 @@ head ended up. COUNT is sent only for a request of several blocks.
 ## How sure it is
 
 **Proved**, for any trace and whatever the simulators answer, of a replay that ends with a result
-- Each read is sent whole and exactly once, to one half, even if it was held. Each write is sent
-  whole and once to each half, as it arrives. Nothing else is sent.
+- Each read that doesn't share is sent whole and exactly once, to one half, even if it was held. Each
+  write is sent whole and once to each half, as it arrives. Nothing else is sent.
 - No block of a read is stale. By the times that its half reported, that half had completed every
   write that shares a block with the read and that's earlier in the trace, or arrived before the read
-  was sent.
+  was sent. For a read that shares, the same writes, up to the moment that it shared, were complete
+  before the other read was sent.
 - Each request has exactly one outcome. A read's has the half that served it and the time that the
   half reported, and a write's has the later of the two halves' times. No latency is negative.
+- A read that shares has the half and the completion time of a read of the same blocks that was sent.
+- Without `--share-reads`, no read shares. With it, a read shares exactly when a half has yet to
+  complete the same read, and owes no write of its blocks. That changes no queue, head or turn.
 - A request leaves its half's queue only on its own completion, when the clock shows the reported
   time. The clock never skips a completion, and the loop that advances it can't go on forever.
 - A read is held only while both halves owe a write that shares a block with it. That puts no limit
   on its wait, since later writes count too.
 - When a read is routed, neither queue still holds a request that's complete by that microsecond.
-- If both halves may serve a read, the predictive policy takes the one with the lower cost, as
-  worked out above from its queue and predicted head. A tie, and the alternating policy, go to the
-  half whose turn it is, and sending a read gives the turn to the other half.
+- If both halves may serve a read that doesn't share, the predictive policy takes the one with the
+  lower cost, as worked out above from its queue and predicted head. A tie, and the alternating
+  policy, go to the half whose turn it is, and sending a read gives the turn to the other half.
 - A predicted seek costs the same in both directions, is zero exactly when the cylinders are equal,
   and never falls with distance.
 
@@ -96,8 +119,8 @@ head ended up. COUNT is sent only for a request of several blocks.
 - When the built-in disk serves a request, it takes exactly as long as over its blocks one by one,
   all sent at that moment, and ends in the same state. That holds for any shape of disk. Which
   requests it refuses is only tested.
-- Both policies get the same requests and the same shape of disk, and simulators are started for
-  each. Each policy's results reach the report under its own name.
+- Both policies get the same requests, the same shape of disk and the same `--share-reads`, and
+  simulators are started for each. Each policy's results reach the report under its own name.
 - A completion is accepted exactly when it names the next request, its cylinder exists and its time
   fits the clock.
 - No report is begun unless both replays, and the checks as their simulators exit, have passed.
@@ -115,11 +138,13 @@ a panic, such as an overflow.
   anywhere. That also covers the count of held reads, that reads which are released together keep
   the trace's order, and that nothing but a read changes whose turn it is.
 - The numbers in the seek formula, and the cost of a typical request.
-- The report's text: its line for each request, the split, the statistics and the comparison.
+- The report's text: its line for each request, the split, the statistics, the comparison and the
+  row of shared reads.
 - Reading a trace's lines, the lines sent to simulators, the log, the exit codes, and that the
   built-in disk's time for one block is a spinning disk's.
 - Starting the simulators with the right arguments, the pipes to them, and noticing that either one
   has died, hung or written something that isn't a completion, even if the balancer is suspended.
 - Traces of a million requests. Those that overload the disks take a few seconds and about 400 MB at
   most, however long the requests are and however they overlap. A light load can take a minute or
-  more, since each request is then a round trip to a simulator.
+  more, since each request is then a round trip to a simulator. That includes a trace that's light
+  only because its reads share.
