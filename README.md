@@ -95,17 +95,19 @@ head ended up. COUNT is sent only for a request of several blocks.
   write is sent whole and once to each half, as it arrives. Nothing else is sent.
 - No block of a read is stale. By the times that its half reported, that half had completed every
   write that shares a block with the read and that's earlier in the trace, or arrived before the read
-  was sent. For a read that shares, the same writes, up to the moment that it shared, were complete
-  before the other read was sent.
+  was sent.
+- No shared answer is stale. When the other read was sent, its half had completed every write of
+  those blocks that's earlier in the trace than the read that shares, or arrived before it shared.
 - Each request has exactly one outcome. A read's has the half that served it and the time that the
   half reported, and a write's has the later of the two halves' times. No latency is negative.
 - A read that shares has the half and the completion time of a read of the same blocks that was sent.
-- Without `--share-reads`, no read shares. With it, a read shares exactly when a half has yet to
-  complete the same read, and owes no write of its blocks. That changes no queue, head or turn.
+- Without `--share-reads`, no read shares. With it, a read that would be routed shares exactly when
+  one half's queue has a read of the same blocks, and no write of any of them. Sharing changes no
+  queue, head or turn.
 - A request leaves its half's queue only on its own completion, when the clock shows the reported
-  time. The clock never skips a completion, and the loop that advances it can't go on forever.
-- A read is held only while both halves owe a write that shares a block with it. That puts no limit
-  on its wait, since later writes count too.
+  time. The clock never skips a completion.
+- A read is held only while each half has yet to complete a write that shares a block with it. That
+  puts no limit on its wait, since later writes count too.
 - When a read is routed, neither queue still holds a request that's complete by that microsecond.
 - If both halves may serve a read that doesn't share, the predictive policy takes the one with the
   lower cost, as worked out above from its queue and predicted head. A tie, and the alternating
@@ -127,7 +129,7 @@ head ended up. COUNT is sent only for a request of several blocks.
 
 The proofs start at the parsed trace and the parsed completions, and stop at the outcomes that are
 handed to the report. They take a simulator's word for its times and its head. They don't rule out
-a panic, such as an overflow.
+a panic, such as an overflow, or an endless loop: that a replay ends at all is only tested.
 
 **Checked on every run**
 - A simulator answers each request once, in order, with a cylinder that exists, never keeps the
