@@ -42,3 +42,40 @@ README.md said that the loop which advances the clock can't go on forever. The c
 loop's rounds, but don't show that each round ends. In a scratch copy, changing `from = reach` to
 `from = start` in `Waiting.release` still passed `stet prove`, and then hung on `0 write 5000 10`,
 `1 write 5005`, `2 read 5004 2`. The committed program replays that trace correctly.
+
+## 2027-01-07, a second look at the same code
+
+**No bug was found.** This review looked where the one above didn't, and left what's called proved
+alone.
+
+### What was tried
+- The built-in disk against a model with exact angles, on 60,000 requests, both halves and 1 to 10^9
+  blocks per cylinder. Every head agreed, and every completion was within 1 us.
+- The rest of the summary, worked out again from the requests' lines of 1,500 random traces: the
+  percentages, the blocks read, the `change` column and the last line. `--summary` gave the same
+  text, and so did moving each trace later by whole turns, up to 6 × 10^18 us.
+- Options at and past their limits, repeated, misspelled and empty. Simulators with odd names, on
+  PATH, behind a link, not runnable, set up by the environment, writing to standard error beside
+  `--log`, and taking 2^63 − 1 us. A pipeline round `mirror disk` gave the built-in disk's report.
+- A real shell on a terminal: a typed trace, Ctrl-C, and Ctrl-Z with `fg` and `bg`. Non-blocking
+  input and outputs, a named pipe, a trace overwritten during the run, SIGCHLD ignored, all signals
+  blocked, one core, few file descriptors, eight runs at once and 1,500 in a row.
+- Overloads of a million requests, shaped against the sort, the table of shared reads and the search
+  for reads to release. They took at most about 5 s and 375 MB, or 11 s with `--log`. Four million
+  took 25 s and 1.3 GB.
+
+### For the owner to decide
+These add to the six above. README.md or NOTES.md names each but the last, which fails with an error.
+1. **A request that's nearly done is costed as if it had just begun.** With `0 read 0 1000000`,
+   `11990000 read 5000000 900000` and `11993000 read 999999`, half a will be free in 1 ms, on the
+   last read's cylinder. The balancer sends that read to half b, where it takes 10.8 s, against 7 ms
+   under alternating. That follows README.md's formula, but can count against prediction on traces
+   with long requests.
+2. **A log that can't be written is lost with exit code 0.** `replay sample.trace --log 2> /dev/full`
+   prints its report and succeeds, so a script can't tell that a full disk cost it the log. A report
+   that can't be written exits with 1.
+3. **A light load is slow without `--share-reads` too.** A million random requests, 30 ms apart, took
+   47 s, against 4 s when they're 5 ms apart. A million reads that overload both halves under the
+   predictive policy, but only one under alternating, took 14 s.
+4. **After `stty tostop`, a simulator that writes to standard error ends the run** with
+   `half a needed the terminal` and exit code 1, though the balancer is in the foreground.
