@@ -507,6 +507,40 @@ test "a carriage return within a line is refused, in a comment or not" with scen
   })
 }
 
+table Content      | text: Str        | reads: Int {
+  blank            | ""               | 0
+  space            | " "              | 0
+  comment          | "# note"         | 0
+  request          | "0 read 5"       | 1
+  request_and_note | "0 read 5 # one" | 1
+}
+
+table Ending | text: Str {
+  lf         | "\n"
+  cr_lf      | "\r\n"
+  cr_cr_lf   | "\r\r\n"
+  cr         | "\r"
+}
+
+type EditorLines = List<(Content, Ending)> where it.size <= 6
+
+test "each request that an editor shows is in the report, or the trace is refused" (
+  lines: EditorLines,
+) with scenarios {
+  input = lines.map(((content, ending)) => "{content.text}{ending.text}").join("")
+  bad_line = input.split('\n').list().find_where(line => line.trim_end_chars("\r").has('\r'))
+  with_tool(() => {
+    result = run_command("replay - --summary", input)
+    if bad_line is some(index) {
+      expect result.exit_code == 2 and result.stdout == ""
+      expect result.stderr.starts_with("mirror: line {index + 1}: a carriage return")
+    } else {
+      expect result.exit_code == 0
+      expect result.stdout.starts_with("{lines.sum(((content, _)) => content.reads)} read")
+    }
+  })
+}
+
 test "a bad line is named before a later one with a carriage return" with scenarios {
   with_tool(() => {
     expect run_command("replay -", input: "0 seek 5\r\r\n# x\r0 read 5\n") == CommandResult {

@@ -52,6 +52,11 @@ pub fn Trace.add_line(edit self, line: [u8]) {
   // A line adds at most one request, and leaves the earlier ones alone.
   claim (old @accesses).is_prefix_of(@accesses) and @accesses.size <= old @accesses.size + 1
 
+  // An editor shows what follows a CR as another line, so in a line that's accepted, only CRs do.
+  claim if succeeds {
+    every at in 1..line.size { line[at - 1] != '\r' or line[at] == '\r' }
+  }
+
   @lines_read += 1
   (content, _comment) = line.cut('#')
   if content.trim().is_empty() { return }
