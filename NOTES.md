@@ -24,6 +24,7 @@
    the same state.
 9. Without `--share-reads`, no read shares, and the report, the log and the lines sent to simulators
    show nothing of sharing.
+10. A carriage return never hides a request: each one is in the report, or the trace is refused.
 
 ## Other rules
 - Time is simulated, so a comparison repeats exactly and doesn't depend on the machine's load.
@@ -47,7 +48,6 @@
 - A waiting read holds up no other request.
 - The built-in half b is half a turn ahead of half a, since real spindles aren't in step.
 - However dense the built-in disk is, each block passes under its head only once in a turn.
-- A trace's lines end with LF or CR LF. A CR alone ends neither a line nor a comment.
 - `--timeout` runs only while the balancer is waiting for that half. A suspension of the balancer,
   as by Ctrl-Z, uses up at most a tenth of it, however long it lasts.
 - A request of one block is sent, logged and reported in the same way whether or not its line gives

@@ -27,6 +27,10 @@ A trace has a line `TIME read|write BLOCK [COUNT]` for each request, in order of
 a comment. Name it `-` to read standard input. Times are simulated microseconds, so results repeat
 exactly. The `alt_` columns are the alternating policy's.
 
+Lines end with LF, which any number of carriage returns (CRs) may come before. The last line needs
+no LF, and may end with CRs too. Any other CR, even in a comment, is refused, since an editor would
+show what follows it as a line of its own. The message names the first bad line, counting by LFs.
+
 A request covers COUNT consecutive blocks from BLOCK, which all have to be on the disk. COUNT is from
 1 to 1,000,000, and 1 if it's left out. A request is never split, and a read goes only to a half that
 has completed every write so far that shares a block with it. If any request covers several blocks,
@@ -116,6 +120,8 @@ head ended up. COUNT is sent only for a request of several blocks.
   and never falls with distance.
 
 **Proved** of the rest of the command
+- No line of a trace is accepted with a CR anywhere but at its end. Splitting the trace into lines,
+  and that CRs at a line's end are accepted, are only tested.
 - The replayed requests are in order of arrival and lie on the disk, and each has the cylinders
   that hold its first and last blocks.
 - When the built-in disk serves a request, it takes exactly as long as over its blocks one by one,

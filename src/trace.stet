@@ -16,6 +16,7 @@ pub data Access {
 pub fn Access.span(self) -> Span { Span { block: @block, count: @count } }
 
 pub table Problem | message: LogLine {
+  carriage_return | "a carriage return may only come at the end of a line"
   wrong_shape     | "expected TIME read|write BLOCK [COUNT]"
   bad_time        | "the time has to be a whole number of microseconds, from 0 and below 2^63"
   out_of_order    | "the time is earlier than the previous request's"
@@ -58,6 +59,10 @@ pub fn Trace.add_line(edit self, line: [u8]) {
   }
 
   @lines_read += 1
+  if line.trim_end_chars("\r").has('\r') {
+    fail BadLine { line_number: @lines_read, problem: :carriage_return }
+  }
+
   (content, _comment) = line.cut('#')
   if content.trim().is_empty() { return }
 
