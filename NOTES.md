@@ -25,6 +25,7 @@
 9. Without `--share-reads`, no read shares, and the report, the log and the lines sent to simulators
    show nothing of sharing.
 10. A carriage return never hides a request: each one is in the report, or the trace is refused.
+11. With `--log`, exit code 0 means that every record was written whole.
 
 ## Other rules
 - Time is simulated, so a comparison repeats exactly and doesn't depend on the machine's load.
@@ -54,6 +55,7 @@
   the count. A single request of several blocks, even a write, adds the report's column and rows
   about blocks.
 - Percentiles are by nearest rank, and means are rounded to the microsecond.
-- A held read is logged twice: when it's held, and when it's routed or shares. If standard error
-  can't be written, the log is lost and the run carries on.
+- A held read is logged twice: when it's held, and when it's routed or shares.
+- After a record of the log is lost, the later ones are still tried, so the log may have a gap. After
+  the report, the program tries to say on standard error that the log is incomplete.
 - The simulators, and whatever they started, end when the balancer does.

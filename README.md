@@ -46,7 +46,9 @@ read of several blocks have its `blocks` too.
 | `--simulator PROGRAM` | Runs your program for each half, in place of the built-in `tmp/main disk` |
 | `--timeout TIME` | Sets how long a simulator may take to answer, in real time (1m by default) |
 
-It exits with 2 for a bad trace or option, and with 1 and no report if a simulator fails.
+It exits with 2 for a bad trace or option, and with 1 and no report if a simulator fails. If any
+record of the log can't be written whole, as on a full disk or when its reader has gone, the run
+carries on, prints its whole report and then exits with 1. A slow reader is waited for.
 
 ## Sharing reads
 
@@ -150,6 +152,7 @@ a panic, such as an overflow, or an endless loop: that a replay ends at all is o
   row of shared reads.
 - Reading a trace's lines, the lines sent to simulators, the log, the exit codes, and that the
   built-in disk's time for one block is a spinning disk's.
+- That a lost record of the log gives exit code 1, wherever the log is cut short.
 - Starting the simulators with the right arguments, the pipes to them, and noticing that either one
   has died, hung or written something that isn't a completion, even if the balancer is suspended.
 - Traces of a million requests. Those that overload the disks take a few seconds and about 400 MB at

@@ -4,6 +4,7 @@ import exec
 import io
 import logging
 import system
+import unix { Stderr }
 import ./disk { Geometry }
 import ./policy { Policy }
 import ./processes { Processes }
@@ -65,16 +66,21 @@ fn simulator_command(program: cli.Setting?, geometry: Geometry, half: Half) -> C
   }
 }
 
-// Unlike logging.JsonLogger, this leaves the program's later error messages as plain text.
-data JsonLines { min_level: logging.Level }
+// Unlike logging.JsonLogger, this notices a record that's lost, and leaves the program's later
+// error messages as plain text.
+data JsonLines {
+  min_level: logging.Level,
+  failure: system.FsError? = none,  // Why a record couldn't be written whole, if any couldn't.
+}
 
 JsonLines is Log {
   fn is_enabled(self, level: logging.Level) -> Bool { Int(level) >= Int(@min_level) }
 
-  fn line(self, line: LogLine) { @record(logging.wrap_plain_line(line)) }
+  fn line(edit self, line: LogLine) { @record(logging.wrap_plain_line(line)) }
 
-  fn record(self, record: system.LogRecord) {
-    if logging.is_enabled(record, @min_level) { Log.line(record.json(Clock.now())) }
+  fn record(edit self, record: system.LogRecord) {
+    if not logging.is_enabled(record, @min_level) { return }
+    if Stderr.write("{record.json(Clock.now())}\n") is :failed(cause) { @failure = cause }
   }
 }
 
@@ -84,6 +90,7 @@ fn run_policy(
   geometry: Geometry,
   policy: Policy,
   options: ReplayOptions,
+  edit logger: JsonLines,
 ) -> Run {
   proved require trace.is_valid(accesses, geometry)
   claim before replay.run(replayed, shape, chosen, shares_reads) {
@@ -106,8 +113,7 @@ fn run_policy(
 
   var halves =
     Processes.start(options.timeout, half => simulator_command(options.simulator, geometry, half))
-  logger = JsonLines { min_level: if options.log { :debug } else { :info } }
-  run = with Halves = edit halves, Log = logger {
+  run = with Halves = edit halves, Log = edit logger {
     replay.run(accesses, geometry, policy, options.share_reads)
   }
 
@@ -145,10 +151,11 @@ fn compare_policies(file: cli.FileOrDash, geometry: Geometry, options: ReplayOpt
     }
   }
 
+  var logger = JsonLines { min_level: if options.log { :debug } else { :info } }
   comparison = Comparison {
     accesses,
-    predictive: run_policy(accesses, geometry, :predictive, options),
-    alternating: run_policy(accesses, geometry, :alternating, options),
+    predictive: run_policy(accesses, geometry, :predictive, options, edit logger),
+    alternating: run_policy(accesses, geometry, :alternating, options, edit logger),
     shares_reads: options.share_reads,
   } catch HalfFailed(e) {
     return io.report(run_failed, "mirror: half {e.half} {system.unquoted_line(e.reason)}")
@@ -163,6 +170,10 @@ fn compare_policies(file: cli.FileOrDash, geometry: Geometry, options: ReplayOpt
     add(comparison.summary())
   }) catch e {
     return io.report(run_failed, "mirror: the report is incomplete: {e}")
+  }
+
+  if logger.failure is some(cause) {
+    return io.report(run_failed, "mirror: the log is incomplete: {cause}")
   }
 
   0

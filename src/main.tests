@@ -728,3 +728,15 @@ test "--log has a record of each read that shares, in place of its routing" with
     }
   })
 }
+
+test "one lost record fails the run, which still prints its report and the other records"
+    with scenarios {
+  with_tool(() => {
+    for _ in 0..each(0..8) { Stderr.write.answer_next(:done) }
+    Stderr.write.answer_next(:failed(:full))
+    result = run_command("replay sample --log")
+    expect result.exit_code == 1 and result.stdout == run_command("replay sample").stdout
+    expect Stderr.write.calls.size == 8
+    expect result.stderr.ends_with("mirror: the log is incomplete: the disk is full\n")
+  })
+}
