@@ -740,3 +740,40 @@ test "one lost record fails the run, which still prints its report and the other
     expect result.stderr.ends_with("mirror: the log is incomplete: the disk is full\n")
   })
 }
+
+// How a simulator ends, once it has read its one request and said all that it has to say.
+table Farewell | answer: Str | stays: Bool | code: Int | reason: Str {
+  clean        | "1 100 0\n" | false       | 0         | ""
+  error_code   | "1 100 0\n" | false       | 3         | "exited with code 3"
+  no_answer    | ""          | false       | 0         | "exited with requests unanswered"
+  nonsense     | "oops\n"    | true        | 0         | "wrote a line that isn't ID TOOK CYLINDER: oops"
+  wrong_id     | "2 100 0\n" | true        | 0         | "completed request 2 when 1 was next"
+  hang         | ""          | true        | 0         | "kept us waiting for 60s (see --timeout)"
+}
+
+type Repeats = Int where 0 <= it <= 100_000
+type Messages = List<Repeats> where it.size <= 3
+
+test "all that a simulator says comes out, before any reason for its failure" (
+  messages: Messages,
+  farewell: Farewell,
+) with scenarios {
+  texts = List.filled_by(messages.size, index => "{index}".repeat(messages[index]))
+  var steps: List<ScriptStep> = [:read_until("read 5\n")]
+  for text in texts { steps.push(:stderr(text)) }
+  steps.push(:stdout(farewell.answer))
+  if farewell.stays { steps.push(:sleep(1h)) }
+
+  with_tool(() => {
+    Exec.register("mine", Script { steps, code: farewell.code }, ["a"])
+    Exec.register("mine", Script { steps: [:read_to_end] }, ["b"])
+    result = run_command("replay - --simulator mine", input: "0 read 5\n")
+    said = texts.join("")
+    if farewell is :clean {
+      expect result.exit_code == 0 and result.stderr == said.repeat(2)
+    } else {
+      expect result
+        == CommandResult { exit_code: 1, stderr: "{said}mirror: half a {farewell.reason}\n" }
+    }
+  })
+}
