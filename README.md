@@ -94,6 +94,9 @@ head ended up. COUNT is sent only for a request of several blocks.
     $ echo '1 0 read 2500000' | tmp/main disk
     1 6006 2500
 
+Its standard error is a pipe, and the balancer passes on all that it writes there to its own,
+including its last words if it fails. So those messages can't end the run, even after `stty tostop`.
+
 ## How sure it is
 
 **Proved**, for any trace and whatever the simulators answer, of a replay that ends with a result
@@ -155,6 +158,8 @@ a panic, such as an overflow, or an endless loop: that a replay ends at all is o
 - That a lost record of the log gives exit code 1, wherever the log is cut short.
 - Starting the simulators with the right arguments, the pipes to them, and noticing that either one
   has died, hung or written something that isn't a completion, even if the balancer is suspended.
+- That a simulator's messages and last words are passed on and don't fail the run, on a real
+  terminal, a full disk and a closed or slow pipe, and that it leaves nothing running.
 - Traces of a million requests. Those that overload the disks take a few seconds and about 400 MB at
   most, however long the requests are and however they overlap. A light load can take a minute or
   more, since each request is then a round trip to a simulator. That includes a trace that's light

@@ -111,14 +111,22 @@ fn run_policy(
     after replay.run returned _ { Processes.finish returned _ }
   }
 
+  // However it fails, the simulators' last words are fetched.
+  claim if fails { Processes.kill called }
+
   var halves =
     Processes.start(options.timeout, half => simulator_command(options.simulator, geometry, half))
-  run = with Halves = edit halves, Log = edit logger {
-    replay.run(accesses, geometry, policy, options.share_reads)
-  }
+  {
+    run = with Halves = edit halves, Log = edit logger {
+      replay.run(accesses, geometry, policy, options.share_reads)
+    }
 
-  halves.finish()
-  run
+    halves.finish()
+    run
+  } catch e {
+    halves.kill()
+    fail e
+  }
 }
 
 spec fn has_run(policy: Policy) -> Bool { run_policy(policy: policy) returned _ }

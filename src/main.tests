@@ -777,3 +777,31 @@ test "all that a simulator says comes out, before any reason for its failure" (
     }
   })
 }
+
+test "a simulator has a moment to explain a bad answer, and is then killed" with scenarios {
+  with_tool(() => {
+    steps: List<ScriptStep> = [
+      :stdout(each("oops\n", "2 100 0\n")),
+      :sleep(50ms),
+      :stderr("sorry\n"),
+      :sleep(1s),
+      :stderr("still here\n"),
+    ]
+
+    Exec.register("mine", Script { steps, ignores_signals: true }, ["a"])
+    Exec.register("mine", Script { steps: [:read_to_end] }, ["b"])
+    result = run_command("replay - --simulator mine", input: "0 read 5\n")
+    expect result.exit_code == 1 and result.stderr.starts_with("sorry\nmirror: half a ")
+  })
+}
+
+test "a simulator that keeps talking, and never answers, is stopped on time" with scenarios {
+  with_tool(() => {
+    var steps = List<ScriptStep>()
+    for _ in 0..100 { steps.extend([:stderr("thinking\n"), :sleep(300ms)]) }
+    Exec.register("mine", Script { steps })
+    process = start_command("replay - --simulator mine --timeout 10s", piped_input: "0 read 5\n")
+    expect process.wait_for_exit(9_900ms) is none and process.wait_for_exit(400ms) == 1
+    expect process.stderr().ends_with("mirror: half a kept us waiting for 10s (see --timeout)\n")
+  })
+}

@@ -4,14 +4,22 @@ import exec
 import streams
 import system
 import tasks
+import unix { Stderr }
 import ./protocol { Completion, Half, HalfFailed, Halves, Request }
 
 // A completion is three numbers, so a line of this length isn't one.
 const max_line_bytes = 4_096
 
-// The time limit is waited out in this many parts. The clock keeps going while the balancer is
-// suspended, as by Ctrl-Z, but however long that lasts, it then uses up only one of them.
+// A wait counts for at most one of this many parts of the time limit. The clock keeps going while
+// the balancer is suspended, as by Ctrl-Z, but however long that lasts, it uses up only one part.
 const timeout_parts = 10
+
+// Passing on a batch of messages counts for at most this much of the time limit. Any more is down
+// to whoever reads them. But if none of it counted, a half could put off the limit by talking.
+const max_relay_time = 1ms
+
+// A half may explain a bad answer just after giving it, so it isn't killed at once.
+const time_for_last_words = 100ms
 
 type Link {
   lines: streams.LineReader = streams.LineReader.new_fail_fast(max_line_bytes),
@@ -31,19 +39,23 @@ pub type Processes {
   b: Link = Link {},
 }
 
-// `timeout` is how long a half may keep us waiting, in real time. Dropping the result kills both.
+// `timeout` is how long a half may keep us waiting, in real time. Dropping the result kills both,
+// but may lose their last words, so end with `finish` or `kill`.
 pub fn Processes.start(timeout: Duration, command_for: fn(Half) -> Command) -> Processes {
   options = exec.Start {
     input: :pipe,
     output: :pipe,
-    error: :inherit,
+    // We pass its messages on. If it wrote them itself, a terminal could stop it for being in the
+    // background, and a full disk or a closed pipe could make it fail.
+    error: :pipe,
     group: :tree(0s),  // A simulator may be a script that starts other processes.
     input_permit: exec.any_input(),
   }
 
+  stop = exec.StopOptions { signal: :kill }
   var running = Children<Half>.new(system.no_limit)
   for half in Half.all {
-    if not running.add(half, exec.start(command_for(half), options)) {
+    if not running.add(half, exec.start(command_for(half), options), stop: stop) {
       panic("each half is started once")
     }
   }
@@ -83,6 +95,15 @@ pub fn Processes.finish(edit self) {
   }
 }
 
+// Kills whichever halves are still running, and passes on the last of their messages.
+pub fn Processes.kill(edit self) {
+  for half in Half.all { @running.set_time_limit(half, time_for_last_words) }
+  while not @running.is_empty() and not tasks.is_canceled() {
+    @running.wait()
+    @handle_events()
+  }
+}
+
 fn Processes.link(self, half: Half) -> edit Link {
   if half is :a { @a } else { @b }
 }
@@ -90,18 +111,25 @@ fn Processes.link(self, half: Half) -> edit Link {
 // Feeds and reads both halves until this one is ready or at fault. Only this one's time is limited,
 // since the other may rightly be idle.
 fn Processes.wait_until(edit self, half: Half, is_ready: fn(Link) -> Bool) {
-  for _ in 0..timeout_parts {
-    tasks.limit_waits(@timeout / timeout_parts, () => {
-      while not is_ready(@link(half)) and @link(half).fault is none and not tasks.is_canceled() {
-        @running.wait()
-        while @running.next() is some(event) { @handle(event) }
-      }
-    })
+  longest_wait = max(@timeout / timeout_parts, 1us)
+  var time_left: Duration = @timeout
+  while not is_ready(@link(half)) and @link(half).fault is none and not tasks.is_canceled() {
+    if time_left <= 0s {
+      @link(half).fault = "kept us waiting for {@timeout} (see --timeout)"
+      return
+    }
 
-    if is_ready(@link(half)) or @link(half).fault is not none or tasks.is_canceled() { return }
+    limit = min(longest_wait, time_left)
+    began = Clock.monotonic()
+    tasks.limit_waits(limit, () => @running.wait())
+    woke = Clock.monotonic()
+    @handle_events()
+    time_left -= min(woke - began, limit) + min(Clock.monotonic() - woke, max_relay_time)
   }
+}
 
-  @link(half).fault = "kept us waiting for {@timeout} (see --timeout)"
+fn Processes.handle_events(edit self) {
+  while @running.next() is some(event) { @handle(event) }
 }
 
 fn Processes.handle(edit self, take event: children.Event<Half>) {
@@ -113,7 +141,9 @@ fn Processes.handle(edit self, take event: children.Event<Half>) {
       if link.fault is none { link.fault = exit_fault(result.status) }
       if link.fault is none { link.check_nothing_is_left() }
     }
-    :error(_, _) | :writable(_) => {}
+    // A message that can't be written is lost, which is no fault of the half's.
+    :error(_, bytes) => _ = Stderr.write(bytes)
+    :writable(_) => {}
   }
 }
 
