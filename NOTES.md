@@ -1,11 +1,6 @@
 # Notes
 
 ## Open questions
-- Is it right that `--share-reads` never shares across a write? The ticket says that a read shares
-  whenever the same read is in flight, but that one may have been sent before a write of its blocks,
-  and its answer is then stale. Rule 1 wins: such a read isn't shared, and the later one is routed as
-  usual. This only arises when one half has completed the write, and the other is still behind on
-  the earlier read.
 - Should a simulator be able to talk for longer than `--timeout` before it answers? Rule 12 could be
   read that way, but one that hangs while it talks would then never be stopped. So the time that it
   spends writing counts, and a slow reader's time all but doesn't. Behind a slow reader, that makes

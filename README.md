@@ -30,6 +30,8 @@ exactly. The `alt_` columns are the alternating policy's.
 Lines end with LF, which any number of carriage returns (CRs) may come before. The last line needs
 no LF, and may end with CRs too. Any other CR, even in a comment, is refused, since an editor would
 show what follows it as a line of its own. The message names the first bad line, counting by LFs.
+Since the last line needs no ending, a trace that's cut off inside its last number can't be told
+from a whole one: `10 write 5000`, cut to `10 write 50`, writes block 50.
 
 A request covers COUNT consecutive blocks from BLOCK, which all have to be on the disk. COUNT is from
 1 to 1,000,000, and 1 if it's left out. A request is never split, and a read goes only to a half that
