@@ -3,8 +3,8 @@
 ## Open questions
 - Should a simulator be able to talk for longer than `--timeout` before it answers? Rule 12 could be
   read that way, but one that hangs while it talks would then never be stopped. So the time that it
-  spends writing counts, and a slow reader's time all but doesn't. Behind a slow reader, that makes
-  a simulator that hangs and floods standard error take much longer than the limit to be stopped.
+  spends writing counts, but hardly any of a slow reader's does. Behind a slow reader, a simulator
+  that hangs and floods standard error therefore takes much longer than the limit to be stopped.
 
 ## Rules that must always hold
 1. No block of a read is stale, however the read and the writes overlap: a read goes only to a half
@@ -50,8 +50,8 @@
 - The built-in half b is half a turn ahead of half a, since real spindles aren't in step.
 - However dense the built-in disk is, each block passes under its head only once in a turn.
 - `--timeout` runs only while the balancer is waiting for that half. A suspension of the balancer,
-  as by Ctrl-Z, uses up at most a tenth of it, however long it lasts. Passing on
-  the simulators' messages uses up at most 1 ms for each batch, however slowly they're read.
+  as by Ctrl-Z, uses up at most a tenth of it, however long it lasts. Passing on the simulators'
+  messages uses up at most 1 ms for each batch, however slowly they're read.
 - A simulator's messages that can't be written are lost, and don't change the exit code.
 - When a simulator fails, both get 100 ms for their last words, and are then killed. The balancer's
   own message comes after theirs.
