@@ -1,11 +1,5 @@
 # Notes
 
-## Open questions
-- Should a simulator be able to talk for longer than `--timeout` before it answers? Rule 12 could be
-  read that way, but one that hangs while it talks would then never be stopped. So the time that it
-  spends writing counts, but hardly any of a slow reader's does. Behind a slow reader, a simulator
-  that hangs and floods standard error therefore takes much longer than the limit to be stopped.
-
 ## Rules that must always hold
 1. No block of a read is stale, however the read and the writes overlap: a read goes only to a half
    that has completed every write so far that shares a block with it. It waits only while both
@@ -25,7 +19,8 @@
    show nothing of sharing.
 10. A carriage return never hides a request: each one is in the report, or the trace is refused.
 11. With `--log`, exit code 0 means that every record was written whole.
-12. A simulator that answers correctly doesn't fail the run by writing to standard error.
+12. A simulator that answers correctly, and within `--timeout`, doesn't fail the run by writing to
+    standard error.
 
 ## Other rules
 - Time is simulated, so a comparison repeats exactly and doesn't depend on the machine's load.
@@ -50,8 +45,9 @@
 - The built-in half b is half a turn ahead of half a, since real spindles aren't in step.
 - However dense the built-in disk is, each block passes under its head only once in a turn.
 - `--timeout` runs only while the balancer is waiting for that half. A suspension of the balancer,
-  as by Ctrl-Z, uses up at most a tenth of it, however long it lasts. Passing on the simulators'
-  messages uses up at most 1 ms for each batch, however slowly they're read.
+  as by Ctrl-Z, uses up at most a tenth of it, however long it lasts. The time that a simulator
+  spends writing messages counts, but passing them on uses up at most 1 ms for each batch, however
+  slowly they're read.
 - A simulator's messages that can't be written are lost, and don't change the exit code.
 - When a simulator fails, both get 100 ms for their last words, and are then killed. The balancer's
   own message comes after theirs.

@@ -98,6 +98,9 @@ head ended up. COUNT is sent only for a request of several blocks.
 
 Its standard error is a pipe, and the balancer passes on all that it writes there to its own,
 including its last words if it fails. So those messages can't end the run, even after `stty tostop`.
+It still has to answer within `--timeout`. The time that it spends writing counts toward that, and
+hardly any of a slow reader's does. So behind a slow reader, a simulator that hangs and floods
+standard error takes longer than the limit to be stopped.
 
 ## How sure it is
 
