@@ -54,6 +54,26 @@ test "the simulator serves requests of several blocks, up to the end of the disk
   })
 }
 
+test "the simulator keeps its place on a dense disk, and refuses a block past its end"
+    with scenarios {
+  with_tool(() => {
+    input = "1 0 write 6\n2 0 read 6\n3 20000 read 16064 2\n4 40000 read 32130\n"
+    expect run_command("disk --half b --cylinders 2 --blocks-per-cylinder 16065", input)
+      == CommandResult {
+        exit_code: 2,
+        stdout: "1 3002 0\n2 6000 0\n3 13000 1\n",
+        stderr: "mirror disk: line 4: the block is past the end of the disk\n",
+      }
+  })
+}
+
+test "the simulator answers with whatever id it was given" with scenarios {
+  id = each(0, 7, Int.max_value())
+  with_tool(() => {
+    expect run_command("disk", input: "{id} 0 read 0\n") == CommandResult { stdout: "{id} 6 0\n" }
+  })
+}
+
 // The latencies were worked out by hand.
 test "a replay reports each request, and then the summary" with scenarios {
   with_tool(() => {
@@ -456,6 +476,123 @@ test "the built-in simulators get the disks' shape" with scenarios {
   })
 }
 
+test "requests cross the cylinders of a small disk" with scenarios {
+  input = "0 read 15\n0 read 38 2\n5000 write 8 4\n30000 read 39\n60000 read 10\n"
+  report = """
+    request  arrival_us  operation  block  blocks  half  latency_us  alt_half  alt_latency_us
+          1           0       read     15       1     a        9600         a            9600
+          2           0       read     38       2     b       15000         b           15000
+          3        5000      write      8       4  both       29200      both           29200
+          4       30000       read     39       1     a       12000         a           12000
+          5       60000       read     10       1     b        3600         b            3600
+
+    4 reads, 1 write
+                                predictive  alternating  change
+    reads on half a              2 (50.0%)    2 (50.0%)
+    reads on half b              2 (50.0%)    2 (50.0%)
+    blocks read on half a        2 (40.0%)    2 (40.0%)
+    blocks read on half b        3 (60.0%)    3 (60.0%)
+    reads held for a write               0            0
+    read latency, mean (us)          10050        10050    0.0%
+    read latency, median (us)         9600         9600    0.0%
+    read latency, p99 (us)           15000        15000    0.0%
+    read latency, max (us)           15000        15000    0.0%
+    write latency, mean (us)         29200        29200    0.0%
+    write latency, median (us)       29200        29200    0.0%
+    write latency, p99 (us)          29200        29200    0.0%
+    write latency, max (us)          29200        29200    0.0%
+    predictive reads: 0 faster, 0 slower, 4 the same
+
+    """
+
+  expect_report(input, report, options: "--cylinders 4 --blocks-per-cylinder 10")
+}
+
+test "a trace of only comments and blank lines has a report with no latencies" with scenarios {
+  report = """
+    request  arrival_us  operation  block  half  latency_us  alt_half  alt_latency_us
+
+    0 reads, 0 writes
+                            predictive  alternating  change
+    reads on half a                  0            0
+    reads on half b                  0            0
+    reads held for a write           0            0
+    predictive reads: 0 faster, 0 slower, 0 the same
+
+    """
+
+  with_tool(() => {
+    write_file("empty.trace", "# nothing yet\n\n \t\n")
+    expect run_command("replay empty.trace") == CommandResult { stdout: report }
+  })
+}
+
+test "a trace of only writes has no read latencies" with scenarios {
+  report = """
+    0 reads, 2 writes
+                                predictive  alternating  change
+    reads on half a                      0            0
+    reads on half b                      0            0
+    blocks read on half a                0            0
+    blocks read on half b                0            0
+    reads held for a write               0            0
+    write latency, mean (us)         11959        11959    0.0%
+    write latency, median (us)        6012         6012    0.0%
+    write latency, p99 (us)          17906        17906    0.0%
+    write latency, max (us)          17906        17906    0.0%
+    predictive reads: 0 faster, 0 slower, 0 the same
+
+    """
+
+  expect_report("0 write 5000 2\n100 write 9000000\n", report, options: "--summary")
+}
+
+test "a held read waits for a later write too, and holds up no other read" with scenarios {
+  input = "0 write 5000\n10 read 5000\n20 read 5001\n30 write 5000\n"
+  expect_report(input, """
+    request  arrival_us  operation  block  half  latency_us  alt_half  alt_latency_us
+          1           0      write   5000  both        6006      both            6006
+          2          10       read   5000     b       14996         b           14996
+          3          20       read   5001     a        5992         a            5992
+          4          30      write   5000  both       11976      both           11976
+
+    2 reads, 2 writes
+                                predictive  alternating  change
+    reads on half a              1 (50.0%)    1 (50.0%)
+    reads on half b              1 (50.0%)    1 (50.0%)
+    reads held for a write               1            1
+    read latency, mean (us)          10494        10494    0.0%
+    read latency, median (us)         5992         5992    0.0%
+    read latency, p99 (us)           14996        14996    0.0%
+    read latency, max (us)           14996        14996    0.0%
+    write latency, mean (us)          8991         8991    0.0%
+    write latency, median (us)        6006         6006    0.0%
+    write latency, p99 (us)          11976        11976    0.0%
+    write latency, max (us)          11976        11976    0.0%
+    predictive reads: 0 faster, 0 slower, 2 the same
+
+    """)
+}
+
+test "times may tie, but a request that's earlier than the last is refused" with scenarios {
+  with_tool(() => {
+    input = "10 read 5\n# ties are fine\n10\twrite\t6\n9 read 7\n"
+    expect run_command("replay -", input) == CommandResult {
+      exit_code: 2,
+      stderr: "mirror: line 4: the time is earlier than the previous request's\n",
+    }
+  })
+}
+
+test "a time limit of nothing is refused" with scenarios {
+  with_tool(() => {
+    expect run_command("replay - --timeout 0s", input: "0 read 5\n") == CommandResult {
+      exit_code: 2,
+      stderr: "mirror: --timeout: has to be more than 0s (see --help)\n",
+    }
+  })
+}
+
 test "a bad trace or command line is refused before anything is started" with scenarios {
   with_tool(() => {
     expect run_command("replay sample --cylinders 10") == CommandResult {
@@ -634,6 +771,28 @@ test "there's no report if a simulator fails" with scenarios {
     Exec.register("mine", Script { code: 3 })
     expect run_command("replay sample --simulator mine")
       == CommandResult { exit_code: 1, stderr: "mirror: half a exited with code 3\n" }
+  })
+}
+
+test "there's no report if a simulator can't be started" with scenarios {
+  with_tool(() => {
+    Exec.only_scripts = true
+    expect run_command("replay - --simulator ./missing", input: "0 read 5\n") == CommandResult {
+      exit_code: 1,
+      stderr: "mirror: half a couldn't start: no such file or folder\n",
+    }
+  })
+}
+
+test "a completion with the wrong id is named as the simulator wrote it" with scenarios {
+  id = each(0, 2, Int.max_value())
+  with_tool(() => {
+    Exec.register("mine", Script { steps: [:stdout("{id} 100 0\n"), :read_to_end] }, ["a"])
+    Exec.register("mine", Script { steps: [:read_to_end] }, ["b"])
+    expect run_command("replay - --simulator mine", input: "0 read 5\n") == CommandResult {
+      exit_code: 1,
+      stderr: "mirror: half a completed request {id} when 1 was next\n",
+    }
   })
 }
 
