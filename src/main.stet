@@ -2,13 +2,12 @@
 import cli
 import exec
 import io
-import logging
 import system
-import unix { Stderr }
 import ./disk { Geometry }
 import ./policy { Policy }
 import ./processes { Processes }
 import ./protocol { Half, HalfFailed, Halves }
+import ./read_log { JsonLines }
 import ./replay { Run }
 import ./report { Comparison }
 import ./simulator { Simulator }
@@ -63,24 +62,6 @@ fn simulator_command(program: cli.Setting?, geometry: Geometry, half: Half) -> C
     "{chosen.setting()} --half {name} --cylinders {cylinders} --blocks-per-cylinder {blocks}"
   } else {
     "/proc/self/exe disk --half {name} --cylinders {cylinders} --blocks-per-cylinder {blocks}"
-  }
-}
-
-// Unlike logging.JsonLogger, this notices a record that's lost, and leaves the program's later
-// error messages as plain text.
-data JsonLines {
-  min_level: logging.Level,
-  failure: system.FsError? = none,  // Why a record couldn't be written whole, if any couldn't.
-}
-
-JsonLines is Log {
-  fn is_enabled(self, level: logging.Level) -> Bool { Int(level) >= Int(@min_level) }
-
-  fn line(edit self, line: LogLine) { @record(logging.wrap_plain_line(line)) }
-
-  fn record(edit self, record: system.LogRecord) {
-    if not logging.is_enabled(record, @min_level) { return }
-    if Stderr.write("{record.json(Clock.now())}\n") is :failed(cause) { @failure = cause }
   }
 }
 
@@ -159,7 +140,7 @@ fn compare_policies(file: cli.FileOrDash, geometry: Geometry, options: ReplayOpt
     }
   }
 
-  var logger = JsonLines { min_level: if options.log { :debug } else { :info } }
+  var logger = JsonLines.new(writes_records: options.log)
   comparison = Comparison {
     accesses,
     predictive: run_policy(accesses, geometry, :predictive, options, edit logger),

@@ -1,7 +1,6 @@
 // Replays a trace under one policy, in simulated time.
 part replay_state
 
-import logging
 import ./disk { Geometry, Micros, Span }
 import ./history {
   fits_trace, has_fresh_sources, is_from, recorded, reports_reads, reports_shares, reports_writes,
@@ -11,6 +10,7 @@ import ./ledger { Outcome, Progress, Share }
 import ./policy { Forecast, Policy, predicted_cost }
 import ./protocol { Half, Halves, Request }
 import ./queue { Job, Queue }
+import ./read_log
 import ./side { Side }
 import ./trace { Access }
 import ./waiting { Waiting }
@@ -420,7 +420,7 @@ fn Replay.share_or_route(edit self, job: Job) {
   }
 
   if @find_share(job) is some(share) {
-    if Log.is_enabled(:debug) { log_share(@policy, job.request, share) }
+    if read_log.is_on() { read_log.record_share(@policy, job.request, share) }
     @shares[job.request.id - 1] = share
   } else {
     @route_read(job)
@@ -494,7 +494,7 @@ fn Replay.route_read(edit self, job: Job) {
   on_a = @forecast(:a, job)
   on_b = @forecast(:b, job)
   choice = @policy.choose(@turn, on_a, on_b)
-  if Log.is_enabled(:debug) { log_decision(@policy, job, choice, on_a, on_b) }
+  if read_log.is_on() { read_log.record_decision(@policy, job, choice, on_a, on_b) }
 
   if choice is some(half) {
     @side(half).send(half, job)
@@ -549,41 +549,4 @@ fn Replay.forecast(self, half: Half, job: Job) -> Forecast {
     head,
     cost: predicted_cost(@geometry, backlog.jobs.size, backlog.extra_blocks, head, job.cylinder),
   }
-}
-
-// The numbers that every record of a read begins with.
-fn log_numbers(request: Request) -> List<(LogLine, Int)> {
-  var numbers: List<(LogLine, Int)> = [
-    ("request", request.id),
-    ("at_us", request.sent),
-    ("block", request.block),
-  ]
-
-  if request.count > 1 { numbers.push(("blocks", request.count)) }
-  numbers
-}
-
-fn log_share(policy: Policy, request: Request, share: Share) {
-  var numbers = log_numbers(request)
-  numbers.push(("with", share.source + 1))
-  logging.log(:debug, "read shared", [("policy", "{policy}"), ("half", "{share.half}")], numbers)
-}
-
-fn log_decision(policy: Policy, job: Job, choice: Half?, on_a: Forecast, on_b: Forecast) {
-  var fields: List<(LogLine, LogLine)> = [("policy", "{policy}")]
-  var numbers = log_numbers(job.request)
-  numbers.push(("cylinder", job.cylinder))
-  if choice is some(half) {
-    fields.push(("half", "{half}"))
-    numbers.push(("cost_us", if half is :a { on_a.cost } else { on_b.cost }))
-  }
-
-  for (half, forecast) in [(Half.a, on_a), (Half.b, on_b)] {
-    fields.push(("{half}_state", if forecast.is_up_to_date { "ready" } else { "behind" }))
-    numbers.push(("{half}_queue", forecast.queue_length))
-    numbers.push(("{half}_head", forecast.head))
-    numbers.push(("{half}_cost_us", forecast.cost))
-  }
-
-  logging.log(:debug, if choice is none { "read held" } else { "read routed" }, fields, numbers)
 }
