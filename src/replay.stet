@@ -396,19 +396,7 @@ fn Replay.share_or_route(edit self, job: Job) {
   // Whatever it may share isn't complete by now.
   proved require @is_done_until(@now)
 
-  // This read is sent, held or shares, once, and no other request does.
-  claim every index in 0..@accesses.size {
-    @copies_of_read(index)
-      == (old self).copies_of_read(index) + if index == job.request.id - 1 { 1 } else { 0 }
-  }
-
-  claim every id: Int {
-    if id != job.request.id {
-      @a.history.times_sent(id) == (old @a.history).times_sent(id)
-        and @b.history.times_sent(id) == (old @b.history).times_sent(id)
-    }
-  }
-
+  claim @has_dealt_with_only(job.request, old self)
   claim if (old self).holds_only_what_it_must() { @holds_only_what_it_must() }
   claim @has_recorded_calls(old self)
   claim @completions_left() == (old self).completions_left()
@@ -459,19 +447,7 @@ fn Replay.route_read(edit self, job: Job) {
   // The queues that it's routed by hold nothing that's complete by now.
   proved require @is_done_until(@now)
 
-  // This read is sent or held, once, and no other request is.
-  claim every index in 0..@accesses.size {
-    @copies_of_read(index)
-      == (old self).copies_of_read(index) + if index == job.request.id - 1 { 1 } else { 0 }
-  }
-
-  claim every id: Int {
-    if id != job.request.id {
-      @a.history.times_sent(id) == (old @a.history).times_sent(id)
-        and @b.history.times_sent(id) == (old @b.history).times_sent(id)
-    }
-  }
-
+  claim @has_dealt_with_only(job.request, old self)
   claim every span: Span { @must_wait(span) == (old self).must_wait(span) }
   claim if (old self).holds_only_what_it_must() { @holds_only_what_it_must() }
   claim @has_recorded_calls(old self)
@@ -503,34 +479,6 @@ fn Replay.route_read(edit self, job: Job) {
     @waiting.hold(job.request.id - 1)
     @held_reads += 1
   }
-}
-
-// Whether a half has a read of just these blocks in its queue, and no write of any of them.
-spec fn Replay.can_share(self, span: Span) -> Bool {
-  @shares_reads
-    and ((@a.queue.has_read(span) and not @a.queue.owes_write(span))
-      or (@b.queue.has_read(span) and not @b.queue.owes_write(span)))
-}
-
-spec fn Replay.must_wait(self, span: Span) -> Bool {
-  @a.queue.owes_write(span) and @b.queue.owes_write(span)
-}
-
-// Whether the policy should give this read to this half, going by the queues and not the forecasts.
-spec fn Replay.is_best_half(self, half: Half, job: Job) -> Bool {
-  if @side(half).queue.owes_write(job.request.span()) { return false }
-  if @side(half.other()).queue.owes_write(job.request.span()) { return true }
-  ours = @cost_on(half, job)
-  theirs = @cost_on(half.other(), job)
-  if @policy == :alternating or ours == theirs { half == @turn } else { ours < theirs }
-}
-
-spec fn Replay.cost_on(self, half: Half, job: Job) -> Int {
-  backlog = @side(half).queue
-  backlog.jobs.size * @geometry.typical_request_micros()
-    + backlog.jobs.items().sum(queued => queued.request.count - 1) * 6_000
-      / @geometry.blocks_per_cylinder
-    + @geometry.seek_micros(backlog.predicted_head(), job.cylinder)
 }
 
 fn Replay.forecast(self, half: Half, job: Job) -> Forecast {

@@ -39,6 +39,20 @@ spec fn Replay.copies_of_read(self, index: Int) -> Int {
     + (if Size.of(index) is some(key) and @shares.has(key) { 1 } else { 0 })
 }
 
+// Whether, since `start`, this read has been sent, held or has shared, once, and no other request
+// has.
+spec fn Replay.has_dealt_with_only(self, read: Request, start: Replay) -> Bool {
+  (every index in 0..@accesses.size {
+    @copies_of_read(index) == start.copies_of_read(index) + if index == read.id - 1 { 1 } else { 0 }
+  })
+    and (every id: Int {
+      if id != read.id {
+        @a.history.times_sent(id) == start.a.history.times_sent(id)
+          and @b.history.times_sent(id) == start.b.history.times_sent(id)
+      }
+    })
+}
+
 // Whether each write so far has gone once to each half, and each read has gone to one, is
 // waiting or has shared. `in_hand` has the reads that are about to be routed.
 spec fn Replay.has_placed_all(self, in_hand: [Size]) -> Bool {
@@ -59,6 +73,36 @@ spec fn Replay.are_arrived_reads(self, positions: [Size]) -> Bool {
       and @accesses[index].operation == :read
       and @accesses[index].arrival <= @now
   }
+}
+
+// Whether a half has a read of just these blocks in its queue, and no write of any of them.
+spec fn Replay.can_share(self, span: Span) -> Bool {
+  @shares_reads
+    and ((@a.queue.has_read(span) and not @a.queue.owes_write(span))
+      or (@b.queue.has_read(span) and not @b.queue.owes_write(span)))
+}
+
+// Whether both halves have yet to complete a write of one of these blocks.
+spec fn Replay.must_wait(self, span: Span) -> Bool {
+  @a.queue.owes_write(span) and @b.queue.owes_write(span)
+}
+
+// Whether the policy should give this read to this half, going by the queues and not the forecasts.
+spec fn Replay.is_best_half(self, half: Half, job: Job) -> Bool {
+  if @side(half).queue.owes_write(job.request.span()) { return false }
+  if @side(half.other()).queue.owes_write(job.request.span()) { return true }
+  ours = @cost_on(half, job)
+  theirs = @cost_on(half.other(), job)
+  if @policy == :alternating or ours == theirs { half == @turn } else { ours < theirs }
+}
+
+// README.md's formula for a read's cost. It's kept apart from `predicted_cost`, which it checks.
+spec fn Replay.cost_on(self, half: Half, job: Job) -> Int {
+  backlog = @side(half).queue
+  backlog.jobs.size * @geometry.typical_request_micros()
+    + backlog.jobs.items().sum(queued => queued.request.count - 1) * 6_000
+      / @geometry.blocks_per_cylinder
+    + @geometry.seek_micros(backlog.predicted_head(), job.cylinder)
 }
 
 // Whether reads wait only while both halves owe a write that overlaps them.
