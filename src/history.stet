@@ -5,7 +5,7 @@ import ./ledger { Outcome, Share }
 import ./protocol { Completion, Half, Halves, Request }
 import ./trace { Access }
 
-// Both lists are in order, so a request and its completion have the same position.
+// Both lists are in order, so a request and its completion have the same position in them.
 pub spec data History { requests: List<Request>, completions: List<Completion> }
 
 // What the function that's making the claim has sent to this half, and heard from it.
@@ -26,26 +26,26 @@ pub spec fn History.then(self, later: History) -> History {
   History { requests: @requests + later.requests, completions: @completions + later.completions }
 }
 
-pub spec fn History.times_sent(self, id: Int) -> Int {
-  @requests.count(request => request.id == id)
+pub spec fn History.times_sent(self, index: Int) -> Int {
+  @requests.count(request => request.index == index)
 }
 
 pub spec fn History.has_no_repeats(self) -> Bool {
   every later, request in @requests {
-    every earlier in 0..later { @requests[earlier].id != request.id }
+    every earlier in 0..later { @requests[earlier].index != request.index }
   }
 }
 
 // Whether each request has had one completion, which names it.
 pub spec fn History.is_answered(self) -> Bool {
   @completions.size == @requests.size
-    and every position, request in @requests { @completions[position].id == request.id }
+    and every position, request in @requests { @completions[position].index == request.index }
 }
 
-// Whether this is the trace's request with that id. A write is sent as it arrives, and a read no
+// Whether this is the trace's request with that index. A write is sent as it arrives, and a read no
 // sooner.
 pub spec fn is_from(accesses: [Access], request: Request) -> Bool {
-  access = accesses.get(request.id - 1) else return false
+  access = accesses.get(request.index) else return false
   request.operation == access.operation
     and request.span() == access.span()
     and if access.operation == :write {
@@ -69,7 +69,7 @@ pub spec fn History.finish_time(self, position: Int) -> Int {
 pub spec fn History.has_no_stale_read(self) -> Bool {
   every read_at, read in @requests {
     every write_at, write in @requests {
-      came_first = write.id < read.id or write.sent < read.sent or write_at < read_at
+      came_first = write.index < read.index or write.sent < read.sent or write_at < read_at
       if read.operation == :read
           and write.operation == :write
           and write.span().overlaps(read.span())
@@ -82,15 +82,15 @@ pub spec fn History.has_no_stale_read(self) -> Bool {
 
 // Whether the share's source is a read of just these blocks, which this half got after every write
 // that overlaps them and came before the sharing read, in the trace or on the clock. `index` is
-// that read's position in the trace.
+// that read's.
 pub spec fn History.has_fresh_source(self, index: Int, span: Span, share: Share) -> Bool {
-  @times_sent(share.source + 1) > 0 and every read_at, read in @requests {
-    if read.id == share.source + 1 {
+  @times_sent(share.source) > 0 and every read_at, read in @requests {
+    if read.index == share.source {
       read.operation == :read
         and read.span() == span
         and read.sent <= share.at
         and every write_at, write in @requests {
-          came_first = write.id <= index or write.sent < share.at
+          came_first = write.index < index or write.sent < share.at
           if write.operation == :write and write.span().overlaps(span) and came_first {
             write_at < read_at
           }
@@ -115,14 +115,16 @@ pub spec fn has_fresh_sources(
 
 // Whether this request is later in the trace than any so far, and no earlier on the clock.
 pub spec fn History.all_precede(self, request: Request) -> Bool {
-  every earlier in @requests { earlier.id < request.id and earlier.sent <= request.sent }
+  every earlier in @requests {
+    earlier.index < request.index and earlier.sent <= request.sent
+  }
 }
 
 // Whether each read that went to this half has an outcome with that half and its time.
 pub spec fn reports_reads(outcomes: [Outcome], half: Half, history: History) -> Bool {
   every position, request in history.requests {
     if request.operation == :read {
-      outcomes.get(request.id - 1) is some(outcome)
+      outcomes.get(request.index) is some(outcome)
         and outcome.served_by == :one(half)
         and outcome.done == history.finish_time(position)
     }
@@ -143,8 +145,8 @@ pub spec fn reports_shares(outcomes: [Outcome], shares: Map<Size, Share>) -> Boo
 pub spec fn reports_writes(outcomes: [Outcome], a: History, b: History) -> Bool {
   every on_a, request in a.requests {
     every on_b, twin in b.requests {
-      if request.operation == :write and twin.id == request.id {
-        outcomes.get(request.id - 1) is some(outcome)
+      if request.operation == :write and twin.index == request.index {
+        outcomes.get(request.index) is some(outcome)
           and outcome.served_by == :both
           and outcome.done == max(a.finish_time(on_a), b.finish_time(on_b))
       }

@@ -13,7 +13,7 @@ pub spec fn Place.overlaps(self, other: Place) -> Bool { @start < other.end and 
 pub type Layout {
   // Each request's place, in the trace's order.
   pub readonly places: List<Place>,
-  // The position in the trace of each slot's request.
+  // The index in the trace of each slot's request.
   pub readonly indexes: List<Size>,
 }
   claim @indexes.size == @places.size

@@ -6,8 +6,8 @@ pub type ServedBy = one(Half) | both
 
 pub data Outcome { served_by: ServedBy, done: Micros }
 
-// At the moment `at`, a read joined the one at position `source` in the trace, which this half had
-// been sent and hadn't completed.
+// At the moment `at`, a read joined the one whose index is `source`, which this half had been
+// sent and hadn't completed.
 pub data Share { source: Size, half: Half, at: Micros }
 
 // When each half completed one request. Neither completes a read that shares an answer.
@@ -81,7 +81,7 @@ pub fn Progress.outcome(self) -> Outcome? {
 }
 
 // Call this once the halves have nothing left to do. `shares` has the reads that weren't sent, by
-// their positions in the ledger.
+// index.
 pub fn outcomes(ledger: [Progress], shares: Map<Size, Share>) -> List<Outcome> {
   proved require every index in 0..ledger.size {
     ledger.get(answered_by(index, shares))?.outcome() is not none
@@ -97,7 +97,7 @@ pub fn outcomes(ledger: [Progress], shares: Map<Size, Share>) -> List<Outcome> {
   })
 }
 
-// The position of the request that was sent for this one.
+// The index of the request that was sent for this one.
 fn answered_by(index: Size, shares: Map<Size, Share>) -> Size {
   shares.get(index)?.source else index
 }

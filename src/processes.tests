@@ -14,8 +14,8 @@ fn talk_to(half: Half, script: Script) -> Text {
   var halves = start_halves()
   var heard = ""
   with Halves = edit halves {
-    for id in 1..=2 {
-      Halves.send(half, Request { id, sent: 0, operation: :read, block: 5 })
+    for index in 0..2 {
+      Halves.send(half, Request { index, sent: 0, operation: :read, block: 5 })
     }
 
     for _ in 1..=2 {
@@ -101,9 +101,9 @@ test "a half that has answered may then be idle for longer than the time limit" 
   Exec.register("half-b", Script { steps })
   var halves = start_halves()
   with Halves = edit halves {
-    for (half, id) in [(Half.a, 1), (Half.b, 2), (Half.b, 3)] {
-      Halves.send(half, Request { id, sent: 0, operation: :read, block: 5 })
-      expect Halves.receive(half) == :completed(Completion { id, took: 5, head: 0 })
+    for (half, index) in [(Half.a, 0), (Half.b, 1), (Half.b, 2)] {
+      Halves.send(half, Request { index, sent: 0, operation: :read, block: 5 })
+      expect Halves.receive(half) == :completed(Completion { index, took: 5, head: 0 })
     }
   }
 

@@ -1,17 +1,24 @@
 test "a request reads back" (id: Size, sent: Micros, operation: Operation, span: Span) {
-  request = Request { id, sent, operation, block: span.block, count: each(1, span.count) }
+  request = Request {
+    index: id - 1,
+    sent,
+    operation,
+    block: span.block,
+    count: each(1, span.count),
+  }
+
   expect parse_request(request.line()) == request
 }
 
 test "only a request of several blocks is sent with its count" {
-  request = Request { id: 1, sent: 0, operation: :read, block: 5, count: 1 }
+  request = Request { index: 0, sent: 0, operation: :read, block: 5, count: 1 }
   expect request.line() == "1 0 read 5\n"
   expect Request { ..request, count: 2 }.line() == "1 0 read 5 2\n"
   expect parse_request("1 0 read 5 1") == request
 }
 
 test "a completion reads back" (id: Size, took: Micros, head: Cylinder) {
-  completion = Completion { id, took, head }
+  completion = Completion { index: id - 1, took, head }
   expect parse_completion(completion.line()) == completion
 }
 

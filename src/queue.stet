@@ -25,10 +25,10 @@ pub type Queue {
   pub readonly extra_blocks: Size = 0,
   // Where the half last said that its head was.
   pub readonly reported_head: Cylinder = 0,
-  // If reads are shared, no two that are queued have the same blocks, and `read_ids` finds each by
-  // its blocks. Otherwise that stays empty.
+  // If reads are shared, no two that are queued have the same blocks, and `read_indexes` finds each
+  // by its blocks. Otherwise that stays empty.
   pub readonly shares_reads: Bool,
-  read_ids: Map<Span, Int> = Map(),
+  read_indexes: Map<Span, Int> = Map(),
 }
   claim every job in @jobs.items() {
     if job.request.operation == :write {
@@ -45,13 +45,13 @@ pub type Queue {
 
   claim every span: Span {
     if @shares_reads {
-      @jobs.items().count(job => job.reads(span)) == if @read_ids.has(span) { 1 } else { 0 }
+      @jobs.items().count(job => job.reads(span)) == if @read_indexes.has(span) { 1 } else { 0 }
     }
   }
 
   claim every job in @jobs.items() {
     if @shares_reads and job.request.operation == :read {
-      @read_ids.get(job.request.span()) == job.request.id
+      @read_indexes.get(job.request.span()) == job.request.index
     }
   }
 
@@ -63,15 +63,15 @@ pub fn Queue.new(slots: Size, shares_reads: Bool = false) -> Queue {
 
 pub spec fn Queue.has_read(self, span: Span) -> Bool { @jobs.items().any(job => job.reads(span)) }
 
-// The id of the queued read that has just these blocks.
+// The index of the queued read that has just these blocks.
 pub fn Queue.find_read(self, span: Span) -> Int? {
   require @shares_reads
   claim (result is not none) == @has_read(span)
-  claim if result is some(id) {
-    any job in @jobs.items() { job.reads(span) and job.request.id == id }
+  claim if result is some(index) {
+    any job in @jobs.items() { job.reads(span) and job.request.index == index }
   }
 
-  @read_ids.get(span)
+  @read_indexes.get(span)
 }
 
 pub spec fn Queue.owes_write(self, span: Span) -> Bool {
@@ -125,7 +125,7 @@ pub fn Queue.add(edit self, job: Job) {
   if job.request.operation is :write {
     @write_ends.set(job.place.start, job.place.end)
   } else if @shares_reads {
-    @read_ids[job.request.span()] = job.request.id
+    @read_indexes[job.request.span()] = job.request.index
   }
 
   @extra_blocks += job.request.count - 1
@@ -144,7 +144,7 @@ pub fn Queue.complete_first(edit self, head: Cylinder) -> Job {
   if job.request.operation is :write {
     @write_ends.set(job.place.start, 0)
   } else if @shares_reads {
-    _ = @read_ids.swap_remove(job.request.span())
+    _ = @read_indexes.swap_remove(job.request.span())
   }
 
   job

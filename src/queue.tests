@@ -2,9 +2,9 @@ import ./disk { BlockCount }
 import ./protocol { Operation }
 
 // Each block has a cylinder and a slot to itself.
-fn job(operation: Operation, block: Cylinder, count: BlockCount = 1, id: Int = 1) -> Job {
+fn job(operation: Operation, block: Cylinder, count: BlockCount = 1, index: Int = 0) -> Job {
   Job {
-    request: Request { id, sent: 0, operation, block, count },
+    request: Request { index, sent: 0, operation, block, count },
     cylinder: block,
     last_cylinder: block + count - 1,
     place: Place { start: block, end: block + count },
@@ -59,9 +59,9 @@ test "a long job leaves the head on its last block, and counts until it's comple
 
 test "a read is found by exactly its blocks, until it's complete" {
   var queue = Queue.new(30, shares_reads: true)
-  queue.add(job(:read, 5, count: 3, id: 1))
-  queue.add(job(:read, 5, count: 2, id: 2))
-  queue.add(job(:write, 9, id: 3))
+  queue.add(job(:read, 5, count: 3, index: 1))
+  queue.add(job(:read, 5, count: 2, index: 2))
+  queue.add(job(:write, 9, index: 3))
   expect queue.find_read(Span { block: 5, count: 3 }) == 1
   expect queue.find_read(Span { block: 6, count: 2 }) is none
   expect queue.find_read(Span { block: 9, count: 1 }) is none

@@ -4,7 +4,7 @@ import system
 import unix { Stderr }
 import ./ledger { Share }
 import ./policy { Forecast, Policy }
-import ./protocol { Half, Request }
+import ./protocol { Half, Request, id_of }
 import ./queue { Job }
 
 // There's a record for every read, so they have the lowest level, which is written only on request.
@@ -67,7 +67,7 @@ pub fn record_decision(policy: Policy, job: Job, choice: Half?, on_a: Forecast, 
 // Writes `read shared`.
 pub fn record_share(policy: Policy, request: Request, share: Share) {
   var numbers = numbers_of(request)
-  numbers.push(("with", share.source + 1))
+  numbers.push(("with", id_of(share.source)))
   fields: List<(LogLine, LogLine)> = [("policy", "{policy}"), ("half", "{share.half}")]
   logging.log(record_level, "read shared", fields, numbers)
 }
@@ -75,7 +75,7 @@ pub fn record_share(policy: Policy, request: Request, share: Share) {
 // The numbers that every record of a read begins with.
 fn numbers_of(request: Request) -> List<(LogLine, Int)> {
   var numbers: List<(LogLine, Int)> = [
-    ("request", request.id),
+    ("request", id_of(request.index)),
     ("at_us", request.sent),
     ("block", request.block),
   ]

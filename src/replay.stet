@@ -22,7 +22,7 @@ import ./trace { Access }
 import ./waiting { Waiting }
 
 // `outcomes` is in the trace's order. `held_reads` counts the reads that had to wait for a write.
-// `shares` has the reads for which nothing was sent, by their positions in the trace.
+// `shares` has the reads for which nothing was sent, by index.
 pub data Run { outcomes: List<Outcome>, held_reads: Int, shares: Map<Size, Share> = Map() }
 
 type Replay {
@@ -51,10 +51,10 @@ type Replay {
 
   // Only what has arrived is sent or held.
   claim every request in @a.history.requests {
-    request.id <= @ledger.size and request.sent <= @now and is_from(@accesses, request)
+    request.index < @ledger.size and request.sent <= @now and is_from(@accesses, request)
   }
   claim every request in @b.history.requests {
-    request.id <= @ledger.size and request.sent <= @now and is_from(@accesses, request)
+    request.index < @ledger.size and request.sent <= @now and is_from(@accesses, request)
   }
   claim every index: Int {
     if @waiting.has(index) {
@@ -102,8 +102,8 @@ pub fn run(
   // nothing else is sent.
   claim if succeeds {
     every index, access in accesses {
-      to_a = recorded(:a).times_sent(index + 1)
-      to_b = recorded(:b).times_sent(index + 1)
+      to_a = recorded(:a).times_sent(index)
+      to_b = recorded(:b).times_sent(index)
       if access.operation == :write {
         to_a == 1 and to_b == 1
       } else {
@@ -196,14 +196,14 @@ fn Replay.results(self) -> Run {
 
   // Both queues are empty, so the ledger has a completion of everything that was sent.
   prove every position, request in @a.history.requests {
-    @ledger[request.id - 1].operation == request.operation
-      and @ledger[request.id - 1].on_a is some(time)
+    @ledger[request.index].operation == request.operation
+      and @ledger[request.index].on_a is some(time)
       and time == @a.history.finish_time(position)
   }
 
   prove every position, request in @b.history.requests {
-    @ledger[request.id - 1].operation == request.operation
-      and @ledger[request.id - 1].on_b is some(time)
+    @ledger[request.index].operation == request.operation
+      and @ledger[request.index].on_b is some(time)
       and time == @b.history.finish_time(position)
   }
 
@@ -232,7 +232,7 @@ fn Replay.admit_next(edit self) {
 fn Replay.job(self, index: Size) -> Job {
   Access { operation, block, count, cylinder, last_cylinder, .. } = @accesses[index]
   Job {
-    request: Request { id: index + 1, sent: @now, operation, block, count },
+    request: Request { index, sent: @now, operation, block, count },
     cylinder,
     last_cylinder,
     place: @waiting.layout.places[index],
@@ -240,7 +240,9 @@ fn Replay.job(self, index: Size) -> Job {
 }
 
 fn Replay.mirror_write(edit self, job: Job) {
-  proved require job.request.operation == :write and @is_new(job) and job.request.id == @ledger.size
+  proved require job.request.operation == :write
+    and @is_new(job)
+    and job.request.index == @ledger.size - 1
   claim @a.history.requests == old @a.history.requests + [job.request]
   claim @b.history.requests == old @b.history.requests + [job.request]
   claim every span: Span {

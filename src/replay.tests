@@ -29,7 +29,7 @@ FakeHalves is Halves {
     took = times[fake.served % times.size]
     head = heads[fake.served % heads.size] else ((request.block + request.count - 1) / 10)
     fake.served += 1
-    :completed(Completion { id: request.id, took, head })
+    :completed(Completion { index: request.index, took, head })
   }
 }
 
@@ -159,13 +159,13 @@ fn run_sharing(accesses: [Access]) -> Run {
   run(accesses, geometry, each(Policy.all), shares_reads: true)
 }
 
-fn ids_sent() -> List<Int> { Halves.send.calls.map(call => call.args.request.id) }
+fn indexes_sent() -> List<Int> { Halves.send.calls.map(call => call.args.request.index) }
 
 test "a read shares the answer of the same read until that's complete, and takes no turn" {
   found = run_sharing([access(0, :read, 5), access(99, :read, 5), access(100, :read, 5)])
   expect found.outcomes == [outcome(:one(:a), 100), outcome(:one(:a), 100), outcome(:one(:b), 400)]
   expect found.shares == Map.of_pairs([(Size(1), Share { source: 0, half: :a, at: 99 })])
-  expect ids_sent() == [1, 3]
+  expect indexes_sent() == [0, 2]
 }
 
 test "a read doesn't share an answer that a write has made stale"
@@ -180,7 +180,7 @@ test "a read doesn't share an answer that a write has made stale"
   ])
 
   expect found.outcomes[2..] == [outcome(:one(:b), 210), outcome(:one(:b), 210)]
-  expect ids_sent() == [1, 2, 2, 3]
+  expect indexes_sent() == [0, 1, 1, 2]
 }
 
 test "a write of other blocks doesn't stop a read from sharing" {
@@ -204,20 +204,20 @@ test "a read that takes no time is complete before the next could share it"
 
   expect found.outcomes[1..]
     == [outcome(:one(:a), 100), outcome(:one(:a), 110), outcome(:one(:a), 110)]
-  expect found.held_reads == 3 and ids_sent() == [1, 1, 2, 3]
+  expect found.held_reads == 3 and indexes_sent() == [0, 0, 1, 2]
 }
 
-table Nonsense | completion: Completion                               | reason: Str {
-  wrong_id     | Completion { id: 2, took: 1, head: 0 }               | "completed request 2 when 1 was next"
-  off_disk     | Completion { id: 1, took: 1, head: 100 }             | "left its head on cylinder 100, which doesn't exist"
-  endless      | Completion { id: 1, took: Int.max_value(), head: 0 } | "completed request 1 after the clock's last moment"
+table Nonsense | completion: Completion                                  | reason: Str {
+  wrong_id     | Completion { index: 1, took: 1, head: 0 }               | "completed request 2 when 1 was next"
+  off_disk     | Completion { index: 0, took: 1, head: 100 }             | "left its head on cylinder 100, which doesn't exist"
+  endless      | Completion { index: 0, took: Int.max_value(), head: 0 } | "completed request 1 after the clock's last moment"
 }
 
 // Replays a first request that reaches this half, which gives this answer. Half b is only reached
 // by a write, which half a completes properly.
 fn run_with_answer(half: Half, answer: Halves.receive) -> Run {
   if half is :b {
-    Halves.receive.answer_next(:completed(Completion { id: 1, took: 1, head: 0 }))
+    Halves.receive.answer_next(:completed(Completion { index: 0, took: 1, head: 0 }))
   }
 
   Halves.receive.answer_next(answer)
@@ -283,13 +283,13 @@ fn trace_of(steps: [Step]) -> List<Access> {
 }
 
 // Works out, from the recorded calls alone, when a half completed a request.
-fn completion_time(half: Half, id: Int) -> Int? {
+fn completion_time(half: Half, index: Int) -> Int? {
   sends = Halves.send.calls.filter(call => call.args.half == half)
   var time = 0
-  for index, answer in Halves.receive.calls.filter(call => call.args.half == half) {
+  for position, answer in Halves.receive.calls.filter(call => call.args.half == half) {
     some(:completed(completion)) = answer.result else return none
-    time = max(time, sends[index].args.request.sent) + completion.took
-    if completion.id == id { return time }
+    time = max(time, sends[position].args.request.sent) + completion.took
+    if completion.index == index { return time }
   }
 
   none
@@ -309,7 +309,7 @@ test "a half has completed a block's writes before a read of it reaches that hal
         earlier.operation is :read
           or earlier.block + earlier.count <= request.block
           or request.block + request.count <= earlier.block
-          or (completion_time(half, earlier.id) is some(time) and time <= request.sent)
+          or (completion_time(half, earlier.index) is some(time) and time <= request.sent)
       })
     }
   }
@@ -326,13 +326,14 @@ test "a read is served whole and once, and a write ends with the slower half" (
     outcomes = run(accesses, geometry, policy).outcomes
     expect outcomes.size == steps.size
     for index, step in steps {
-      id = index + 1
-      sent_to =
-        Halves.send.calls.filter(call => call.args.request.id == id).map(call => call.args.half)
-      done = sent_to.filter_map(half => completion_time(half, id)).max()
+      sent_to = Halves.send.calls
+        .filter(call => call.args.request.index == index)
+        .map(call => call.args.half)
+      done = sent_to.filter_map(half => completion_time(half, index)).max()
       expect outcomes[index].done == done
       expect Halves.send.calls.all(
-        call => call.args.request.id != id or call.args.request.span() == accesses[index].span()
+        call => call.args.request.index != index
+          or call.args.request.span() == accesses[index].span()
       )
       match outcomes[index].served_by {
         :one(half) => expect step.operation is :read and sent_to == [half]
@@ -353,18 +354,18 @@ test "a read that shares gets an answer that was asked for after its writes were
     accesses = trace_of(steps.chunks(2).list().flat_map(pair => pair + [pair[0]]))
     found = run(accesses, geometry, policy, shares_reads: true)
     for index, share in found.shares {
-      expect not ids_sent().has(index + 1)
-      [call] = Halves.send.calls.filter(call => call.args.request.id == share.source + 1)
+      expect not indexes_sent().has(index)
+      [call] = Halves.send.calls.filter(call => call.args.request.index == share.source)
         else panic("the source is sent once")
       (half, sent) = (call.args.half, call.args.request)
       expect sent.operation is :read and sent.span() == accesses[index].span()
       expect found.outcomes[index].served_by == :one(half)
-      expect found.outcomes[index].done == completion_time(half, sent.id)
-      for position, earlier in accesses[..index] {
+      expect found.outcomes[index].done == completion_time(half, sent.index)
+      for earlier_index, earlier in accesses[..index] {
         expect earlier.operation is :read
           or earlier.block + earlier.count <= sent.block
           or sent.block + sent.count <= earlier.block
-          or (completion_time(half, position + 1) is some(time) and time <= sent.sent)
+          or (completion_time(half, earlier_index) is some(time) and time <= sent.sent)
       }
     }
   }

@@ -108,14 +108,14 @@ fn Replay.complete_if_due(edit self, half: Half, edit released: Heap<Size>) {
   claim identical(@side(half.other()), (old self).side(half.other()))
 
   request = @side(half).complete_if_due(@now) else return
-  @ledger[request.id - 1].complete(half, @now)
+  @ledger[request.index].complete(half, @now)
   if request.operation is :read { return }
 
-  @release_reads(half, request.id - 1, edit released)
+  @release_reads(half, request.index, edit released)
 }
 
-// Moves the reads that this half may serve to `released`, now that it has completed the write at
-// this position in the trace.
+// Moves the reads that this half may serve to `released`, now that it has completed the write
+// with this index.
 fn Replay.release_reads(edit self, half: Half, write_index: Size, edit released: Heap<Size>) {
   proved require write_index < @accesses.size
   proved require @are_arrived_reads(released.items()) and @has_placed_all(released.items())

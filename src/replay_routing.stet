@@ -38,7 +38,7 @@ fn Replay.route_read(edit self, job: Job) {
     @side(half).send(half, job)
     @turn = half.other()
   } else {
-    @waiting.hold(job.request.id - 1)
+    @waiting.hold(job.request.index)
     @held_reads += 1
   }
 }

@@ -14,14 +14,14 @@ fn Replay.share_or_route(edit self, job: Job) {
   claim @completions_left() == (old self).completions_left()
 
   // It shares whenever it can, and then nothing is sent and nothing else changes.
-  claim @shares.has(job.request.id - 1) == (old self).can_share(job.request.span())
+  claim @shares.has(job.request.index) == (old self).can_share(job.request.span())
   claim if (old self).can_share(job.request.span()) {
     Halves.send never called and identical(self, Replay { ..old self, shares: @shares })
   }
 
   if @find_share(job) is some(share) {
     if read_log.is_on() { read_log.record_share(@policy, job.request, share) }
-    @shares[job.request.id - 1] = share
+    @shares[job.request.index] = share
   } else {
     @route_read(job)
   }
@@ -36,7 +36,7 @@ fn Replay.find_share(self, job: Job) -> Share? {
     share.at == @now
       and share.source < @ledger.size
       and @ledger[share.source].on(share.half) is none
-      and @side(share.half).history.has_fresh_source(job.request.id - 1, job.request.span(), share)
+      and @side(share.half).history.has_fresh_source(job.request.index, job.request.span(), share)
   }
 
   proof places_tell_overlaps(self, :a)
@@ -44,8 +44,8 @@ fn Replay.find_share(self, job: Job) -> Share? {
   if not @shares_reads { return none }
   for half in Half.all {
     backlog = @side(half).queue
-    if backlog.find_read(job.request.span()) is some(id) and backlog.is_up_to_date(job.place) {
-      return Share { source: id - 1, half, at: @now }
+    if backlog.find_read(job.request.span()) is some(source) and backlog.is_up_to_date(job.place) {
+      return Share { source, half, at: @now }
     }
   }
 

@@ -11,15 +11,15 @@ spec fn Replay.has_recorded_calls(self, start: Replay) -> Bool {
 // this moment.
 spec fn Replay.is_new(self, job: Job) -> Bool {
   job.request.sent == @now
-    and job.request.id <= @ledger.size
+    and job.request.index < @ledger.size
     and is_from(@accesses, job.request)
-    and job.cylinder == @accesses[job.request.id - 1].cylinder
-    and job.last_cylinder == @accesses[job.request.id - 1].last_cylinder
-    and @waiting.layout.places.get(job.request.id - 1) == job.place
-    and @a.history.times_sent(job.request.id) == 0
-    and @b.history.times_sent(job.request.id) == 0
-    and not @waiting.has(job.request.id - 1)
-    and not @shares.has(job.request.id - 1)
+    and job.cylinder == @accesses[job.request.index].cylinder
+    and job.last_cylinder == @accesses[job.request.index].last_cylinder
+    and @waiting.layout.places.get(job.request.index) == job.place
+    and @a.history.times_sent(job.request.index) == 0
+    and @b.history.times_sent(job.request.index) == 0
+    and not @waiting.has(job.request.index)
+    and not @shares.has(job.request.index)
 }
 
 // Whether all that's left in both queues is known to complete after this moment.
@@ -31,10 +31,10 @@ spec fn Replay.is_completion_due(self) -> Bool {
   @a.next_finish?.at == @now or @b.next_finish?.at == @now
 }
 
-// How many times the read at this position in the trace has been sent, is waiting or has shared.
+// How many times the read with this index has been sent, is waiting or has shared.
 spec fn Replay.copies_of_read(self, index: Int) -> Int {
-  @a.history.times_sent(index + 1)
-    + @b.history.times_sent(index + 1)
+  @a.history.times_sent(index)
+    + @b.history.times_sent(index)
     + (if @waiting.has(index) { 1 } else { 0 })
     + (if Size.of(index) is some(key) and @shares.has(key) { 1 } else { 0 })
 }
@@ -43,12 +43,12 @@ spec fn Replay.copies_of_read(self, index: Int) -> Int {
 // has.
 spec fn Replay.has_dealt_with_only(self, read: Request, start: Replay) -> Bool {
   (every index in 0..@accesses.size {
-    @copies_of_read(index) == start.copies_of_read(index) + if index == read.id - 1 { 1 } else { 0 }
+    @copies_of_read(index) == start.copies_of_read(index) + if index == read.index { 1 } else { 0 }
   })
-    and (every id: Int {
-      if id != read.id {
-        @a.history.times_sent(id) == start.a.history.times_sent(id)
-          and @b.history.times_sent(id) == start.b.history.times_sent(id)
+    and (every other: Int {
+      if other != read.index {
+        @a.history.times_sent(other) == start.a.history.times_sent(other)
+          and @b.history.times_sent(other) == start.b.history.times_sent(other)
       }
     })
 }
@@ -59,16 +59,16 @@ spec fn Replay.has_placed_all(self, in_hand: [Size]) -> Bool {
   every index, access in @accesses {
     if index < @ledger.size {
       match access.operation {
-        :write => @a.history.times_sent(index + 1) == 1 and @b.history.times_sent(index + 1) == 1
+        :write => @a.history.times_sent(index) == 1 and @b.history.times_sent(index) == 1
         :read => @copies_of_read(index) + in_hand.count(held => held == index) == 1
       }
     }
   }
 }
 
-// Whether each of these positions in the trace has a read that has arrived.
-spec fn Replay.are_arrived_reads(self, positions: [Size]) -> Bool {
-  every index in positions {
+// Whether each of these indexes is that of a read that has arrived.
+spec fn Replay.are_arrived_reads(self, indexes: [Size]) -> Bool {
+  every index in indexes {
     index < @ledger.size
       and @accesses[index].operation == :read
       and @accesses[index].arrival <= @now
@@ -123,7 +123,7 @@ spec fn Replay.is_settled(self) -> Bool { @has_placed_all([]) and @holds_only_wh
 // Whether the ledger has just the completions that this half has reached, at the times it reported.
 spec fn has_completions(entries: [Progress], half: Half, side: Side) -> Bool {
   every position, request in side.history.requests {
-    entered = entries.get(request.id - 1)?.on(half)
+    entered = entries.get(request.index)?.on(half)
     if position < side.served() {
       entered is some(time) and time == side.history.finish_time(position)
     } else {
@@ -135,13 +135,13 @@ spec fn has_completions(entries: [Progress], half: Half, side: Side) -> Bool {
 // Whether the ledger has no completion from this half of a request that it wasn't sent.
 spec fn has_nothing_unsent(entries: [Progress], half: Half, side: Side) -> Bool {
   every index, progress in entries {
-    side.history.times_sent(index + 1) > 0 or progress.on(half) is none
+    side.history.times_sent(index) > 0 or progress.on(half) is none
   }
 }
 
 // Whether each queued job has its own request's place.
 spec fn has_right_places(backlog: Queue, layout: Layout) -> Bool {
-  every job in backlog.jobs.items() { layout.places.get(job.request.id - 1) == job.place }
+  every job in backlog.jobs.items() { layout.places.get(job.request.index) == job.place }
 }
 
 proof fn places_tell_overlaps(replay: Replay, half: Half) {
@@ -160,6 +160,6 @@ spec fn Replay.completions_left(self) -> Int { 2 * @ledger.size - @a.served() - 
 proof fn completions_run_out(replay: Replay) {
   claim replay.completions_left() >= 0
 
-  pigeonhole_in_range(replay.a.history.requests, request => request.id, 1, replay.ledger.size + 1)
-  pigeonhole_in_range(replay.b.history.requests, request => request.id, 1, replay.ledger.size + 1)
+  pigeonhole_in_range(replay.a.history.requests, request => request.index, 0, replay.ledger.size)
+  pigeonhole_in_range(replay.b.history.requests, request => request.index, 0, replay.ledger.size)
 }

@@ -2,7 +2,7 @@
 import unicode
 import ./disk { Micros }
 import ./ledger { ServedBy }
-import ./protocol { Half, Operation }
+import ./protocol { Half, Operation, id_of }
 import ./replay { Run }
 import ./statistics { summarize }
 import ./trace { Access }
@@ -44,7 +44,7 @@ pub fn Comparison.write_requests<E>(self, add: fn([u8]) fails E) {
 fn Comparison.request_cells(self, index: Size, shows_blocks: Bool) -> List<Text> {
   access = @accesses[index]
   var cells: List<Text> = [
-    "{index + 1}",
+    "{id_of(index)}",
     "{access.arrival}",
     access.operation.name,
     "{access.block}",

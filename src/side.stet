@@ -4,7 +4,7 @@
 // moment that it reports. Such an answer is held back until then, so no policy can see the future.
 import ./disk { Cylinder, Geometry, Micros }
 import ./history { History, recorded, the_past_is_fixed }
-import ./protocol { Completion, Half, HalfFailed, Halves, Request }
+import ./protocol { Completion, Half, HalfFailed, Halves, Request, id_of }
 import ./queue { Job, Queue }
 
 // When a half will complete the job that it's serving, and where its head will be.
@@ -25,7 +25,7 @@ pub type Side {
   // Each of those few has had its own completion, and so may the one that's being served.
   claim @history.completions.size == @served() + if @next_finish is none { 0 } else { 1 }
   claim every position, completion in @history.completions {
-    completion.id == @history.requests[position].id
+    completion.index == @history.requests[position].index
   }
 
   // The times and the heads are the ones that the half reported.
@@ -59,7 +59,7 @@ pub spec fn Side.is_done_until(self, moment: Int) -> Bool {
 // Whether this completes the job that's being served, on the disk and within the clock's range.
 spec fn Side.can_be_next(self, completion: Completion, geometry: Geometry) -> Bool {
   request = @history.requests.get(@served()) else return false
-  completion.id == request.id
+  completion.index == request.index
     and completion.head < geometry.cylinders
     and max(request.sent, @free_since) + completion.took <= Int.max_value()
 }
@@ -73,7 +73,7 @@ pub fn Side.new(slots: Size, shares_reads: Bool) -> Side {
 pub fn Side.send(edit self, half: Half, job: Job) {
   proved require job.request.operation == :write or not @queue.owes_write(job.request.span())
   proved require job.request.operation == :read or @history.all_precede(job.request)
-  proved require job.request.sent >= @free_since and @history.times_sent(job.request.id) == 0
+  proved require job.request.sent >= @free_since and @history.times_sent(job.request.index) == 0
   proved require not @queue.would_repeat(job.request)
   claim before Halves.send(to, request) { to == half and request == job.request }
   claim @queue.jobs.items() == old @queue.jobs.items() + [job]
@@ -119,14 +119,16 @@ pub fn Side.learn_finish(edit self, half: Half, geometry: Geometry) {
   if @next_finish is not none { return }
   request = @queue.jobs.first()?.request else return
 
-  Completion { id, took, head } = match Halves.receive(half) {
+  completion = match Halves.receive(half) {
     :completed(completion) => completion
     :failed(reason) => fail HalfFailed { half, reason }
     :timed_out | :canceled | :malformed => fail HalfFailed { half, reason: "didn't answer" }
   }
 
-  if id != request.id {
-    fail HalfFailed { half, reason: "completed request {id} when {request.id} was next" }
+  Completion { index, took, head } = completion
+  id = id_of(index)
+  if index != request.index {
+    fail HalfFailed { half, reason: "completed request {id} when {id_of(request.index)} was next" }
   }
 
   if head >= geometry.cylinders {
@@ -136,9 +138,7 @@ pub fn Side.learn_finish(edit self, half: Half, geometry: Geometry) {
   at = max(request.sent, @free_since).checked_add(took)
     else fail HalfFailed { half, reason: "completed request {id} after the clock's last moment" }
   @next_finish = Finish { at, head }
-  @history = proof_only(
-    History { ..@history, completions: @history.completions + [Completion { id, took, head }] }
-  )
+  @history = proof_only(History { ..@history, completions: @history.completions + [completion] })
   proof the_past_is_fixed(old @history, @history, old @history.completions.size)
 }
 

@@ -70,7 +70,7 @@ pub fn Simulator.serve(edit self, request: Request) -> Completion {
   @busy_until = started.checked_add(took) else fail Refusal.clock_overflow
   @head = last_cylinder
   @next_slot = (last_slot + 1) % slots
-  Completion { id: request.id, took, head: last_cylinder }
+  Completion { index: request.index, took, head: last_cylinder }
 }
 
 // From the start of one cylinder to the start of the next: a turn to pass over it, and then a seek

@@ -19,7 +19,7 @@ test "a cylinder that's read in order takes one turn, even if its blocks don't d
   var simulator = Simulator.new(Geometry { cylinders: 1, blocks_per_cylinder: slots }, :a)
   var total = 0
   for block in 0..slots {
-    total += simulator.serve(Request { id: block + 1, sent: 0, operation: :read, block }).took
+    total += simulator.serve(Request { index: block, sent: 0, operation: :read, block }).took
   }
 
   expect total == turn_micros
@@ -56,7 +56,7 @@ test "a request takes its seek and under two turns" (
 ) {
   var simulator = Simulator.new(shape, half)
   block = n % shape.blocks()
-  completion = simulator.serve(Request { id: 1, sent, operation: :read, block })
+  completion = simulator.serve(Request { index: 0, sent, operation: :read, block })
   seek = shape.seek_micros(0, completion.head)
   expect completion.head == block / shape.blocks_per_cylinder
   expect seek <= completion.took < seek + 2 * turn_micros
@@ -97,8 +97,8 @@ test "each request is served the next time that its block comes round" (
     done = (pass + 1) * 6_000 / per_turn - lead
     last_pass = pass
     head = visit.cylinder
-    request = Request { id: index + 1, sent, operation: :read, block: head * per_turn + slot }
-    expect simulator.serve(request) == Completion { id: index + 1, took: done - started, head }
+    request = Request { index, sent, operation: :read, block: head * per_turn + slot }
+    expect simulator.serve(request) == Completion { index, took: done - started, head }
   }
 }
 
@@ -114,7 +114,7 @@ fn Simulator.serve_one_by_one(edit self, request: Request) -> Completion {
     took += @serve(Request { ..request, block, count: 1 }).took
   }
 
-  Completion { id: request.id, took, head: @head }
+  Completion { index: request.index, took, head: @head }
 }
 
 test "a request takes as long as its blocks one by one, and leaves the disk in the same state" (
@@ -134,7 +134,7 @@ test "a request takes as long as its blocks one by one, and leaves the disk in t
     block =
       (sweep.cylinder * shape.blocks_per_cylinder - sweep.before_edge).floor_mod(shape.blocks())
     count = min(sweep.count, shape.blocks() - block)
-    request = Request { id: 1, sent, operation: :read, block, count }
+    request = Request { index: 0, sent, operation: :read, block, count }
     expect whole.serve(request) == in_pieces.serve_one_by_one(request)
     expect whole == in_pieces
   }
@@ -143,7 +143,7 @@ test "a request takes as long as its blocks one by one, and leaves the disk in t
 test "so does the longest request" {
   shape = Geometry { cylinders: 2_000_000, blocks_per_cylinder: each(1, 1_000, 16_065) }
   var whole = Simulator.new(shape, :b), in_pieces = Simulator.new(shape, :b)
-  request = Request { id: 1, sent: 17, operation: :write, block: 123, count: 1_000_000 }
+  request = Request { index: 0, sent: 17, operation: :write, block: 123, count: 1_000_000 }
   expect whole.serve(request) == in_pieces.serve_one_by_one(request)
   expect whole == in_pieces
 }

@@ -1,4 +1,4 @@
-// The reads that neither half may serve yet. Each is known by its position in the trace.
+// The reads that neither half may serve yet. Each is known by its index in the trace.
 import ./layout { Layout, Place }
 import ./peaks { Peaks }
 import ./queue { Queue }
