@@ -1,22 +1,13 @@
 #!/bin/sh
-# Tests what the built program, $PROGRAM, does with its simulators' standard error.
+# Tests what the program does with its simulators' standard error.
 set -eu
-
-# Saves standard input as a shell script with this name.
-simulator() {
-  { echo '#!/bin/sh'; cat; } > "$1"
-  chmod +x "$1"
-}
+. "$(dirname "$0")/helpers.sh"
 
 # Runs a command line in the foreground of a terminal that has this setting. Saves what the terminal
 # shows in the file `screen`, and checks the exit code.
 on_terminal() {
-  code=0
-  SHELL=/bin/sh script -qec "stty $1 -onlcr; $3" /dev/null < /dev/null > screen || code=$?
-  if [ "$code" != "$2" ]; then
-    echo "stty $1; $3: expected exit code $2, but got $code: $(tail -n 5 screen)"
-    exit 1
-  fi
+  save_code env SHELL=/bin/sh script -qec "stty $1 -onlcr; $3" /dev/null < /dev/null > screen
+  expect_exit "$2" "stty $1; $3, which showed $(tail -n 5 screen)"
 }
 
 printf '0 write 5000\n100 read 5000\n20000 read 9000000\n40000 read 9000500\n' > trace
@@ -27,19 +18,6 @@ for setting in -tostop tostop; do
   on_terminal "$setting" 0 '"$PROGRAM" replay trace --simulator ./noisy'
   { yes hello | head -n 4; cat report; } | diff - screen
 done
-
-# Replays the trace with these options, and saves the report in `out` and the exit code in `code`.
-replay() {
-  "$PROGRAM" replay trace "$@" > out && echo 0 > code || echo $? > code
-}
-
-expect_report() {
-  if [ "$(cat code)" != 0 ]; then
-    echo "$1: expected exit code 0, but got $(cat code)"
-    exit 1
-  fi
-  cmp report out
-}
 
 # Checks that this file has the numbers from 1 to $2, from each of the four simulators.
 expect_numbers() {
@@ -61,20 +39,20 @@ expect_numbers screen 40000
 
 # Neither a line of theirs nor a record of the log is split by another.
 replay --simulator ./chatty --log 2> err
-expect_report 'beside the log'
+expect_report 0 'beside the log'
 expect_numbers err 40000
 [ "$(grep -c '^{"time".*}$' err)" = 8 ]
 
 replay --simulator ./chatty 2> /dev/full
-expect_report 'a full disk'
+expect_report 0 'a full disk'
 replay --simulator ./chatty 2>&1 | head -n 1 > err
-expect_report 'a reader that goes away'
+expect_report 0 'a reader that goes away'
 
 # This reader takes longer than the time limit over what's said before the first answer.
 echo '[ "$2" = b ] || head -c 1000000 /dev/zero >&2; exec "$PROGRAM" disk "$@"' | simulator wordy
 replay --simulator ./wordy --timeout 3s 2>&1 |
   { for _ in $(seq 12); do sleep 0.4; head -c 65536; done; cat; } > err
-expect_report 'a slow reader'
+expect_report 0 'a slow reader'
 head -c 2000000 /dev/zero | cmp - err
 
 # Checks that all of half a's last words come out, and then the reason, if it goes on to do this.

@@ -1,13 +1,8 @@
 #!/bin/sh
-# Replays a million requests of several blocks through the built program, $PROGRAM, in the ways
-# that would be slowest if it visited their blocks or searched its queues.
+# Tests size: a million requests of several blocks, in the ways that would be slowest if the
+# program visited their blocks or searched its queues.
 set -eu
-
-# Replays the file `trace`, whose lines all have counts, and checks that no request is lost.
-replay() {
-  "$PROGRAM" replay trace "$@" > out
-  awk 'NF == 0 { exit } NR > 1 { print $2, $3, $4, $5 }' out | cmp trace -
-}
+. "$(dirname "$0")/helpers.sh"
 
 # The arguments are the blocks that requests start on, and their least and greatest counts.
 overload() {
@@ -22,10 +17,12 @@ overload() {
 # Long queues, in which most reads wait for many different writes.
 overload 9990000 1 4000
 replay
+expect_every_request 'long queues'
 
 # The longest requests, each of which crosses a million cylinders.
 overload 9000000 1000000 1000000
 replay --cylinders 10000000 --blocks-per-cylinder 1
+expect_every_request 'the longest requests'
 
 # The next two would take hours if a write's completion visited each waiting read that it overlaps.
 # Here every long write overlaps every read, and each read has a short write of its own to wait for.
@@ -34,6 +31,7 @@ awk 'BEGIN {
   for (i = 0; i < 300000; i++) { print 0, "write", 3 * i, 1; print 0, "read", 3 * i, 2 }
 }' > trace
 replay
+expect_every_request 'reads that each wait for a write of their own'
 grep -q '^reads held for a write  *300000  *300000$' out
 
 # Here the disks keep up, but every read has two blocks that are rewritten in turn without a break.
@@ -47,4 +45,5 @@ awk 'BEGIN {
   }
 }' > trace
 replay
+expect_every_request 'blocks that are rewritten without a break'
 grep -q '^reads held for a write  *950000  *950000$' out
