@@ -5,6 +5,7 @@
 // - sharing.tests: --share-reads
 // - log.tests: --log
 // - simulators.tests: the user's own simulators, their failures, the time limit and their messages
+// - reports/: the whole reports that those tests expect
 import server/scenarios { CommandResult, run_command }
 
 pub const sample = "0 write 5000\n100 read 5000\n20000 read 9000000\n40000 read 9000500\n"
@@ -20,9 +21,32 @@ pub fn with_tool(scene: fn()) {
   )
 }
 
-// Replays the trace with the built-in disks, and checks the whole report.
-pub fn expect_report(input: Str, report: Str, options: Str = "") {
-  with_tool(() => {
-    expect run_command("replay - {options}", input) == CommandResult { stdout: report }
-  })
+const saved_reports: [(Str, Str)] = embed "end_to_end/reports/"
+
+pub fn saved_report(name: Str) -> Str {
+  saved_reports.first_where(((file, _)) => file == "{name}.txt")?.1
+    else panic("the report is saved")
+}
+
+// Replays the trace with the built-in disks, and checks the whole report against the saved one with
+// this name. Returns the report, so that a test can point to the lines that it's about.
+pub fn expect_report(name: Str, input: Str, options: Str = "") -> Text {
+  var result = CommandResult {}
+  with_tool(() => { result = run_command("replay - {options}", input) })
+  expect result == CommandResult { stdout: saved_report(name) }
+  result.stdout
+}
+
+// The rest of the report's line that begins with these words, with one space between its cells.
+pub fn row(report: Str, start: Str) -> Text {
+  for line in report.lines() {
+    if line.words().list().join(" ").strip_prefix("{start} ") is some(rest) { return rest }
+  }
+
+  panic("the report has such a line")
+}
+
+// A request's half and latency under the predictive policy, and then under the alternating one.
+pub fn outcome(report: Str, request: Int) -> Text {
+  row(report, "{request}").words().list().last_items(4).join(" ")
 }

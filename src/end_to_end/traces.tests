@@ -1,23 +1,13 @@
 // Tests which traces are accepted, and what's said of those that aren't.
 import server/scenarios { CommandResult, run_command, write_file }
-import /src/main { expect_report, with_tool }
+import /src/main { expect_report, row, saved_report, with_tool }
 
 test "a trace of only comments and blank lines has a report with no latencies" with scenarios {
-  report = """
-    request  arrival_us  operation  block  half  latency_us  alt_half  alt_latency_us
-
-    0 reads, 0 writes
-                            predictive  alternating  change
-    reads on half a                  0            0
-    reads on half b                  0            0
-    reads held for a write           0            0
-    predictive reads: 0 faster, 0 slower, 0 the same
-
-    """
-
   with_tool(() => {
     write_file("empty.trace", "# nothing yet\n\n \t\n")
-    expect run_command("replay empty.trace") == CommandResult { stdout: report }
+    result = run_command("replay empty.trace")
+    expect result == CommandResult { stdout: saved_report("no_requests") }
+    expect result.stdout.contains("0 reads, 0 writes") and not result.stdout.contains("latency,")
   })
 }
 
@@ -128,53 +118,12 @@ test "a bad line is named before a later one with a carriage return" with scenar
 test "a line may end with carriage returns, even a last one that has no LF" with scenarios {
   input = "# saved twice\r\r\n0 write 5000 # first\r\n\r\n100 read 5000\r\r\n"
     + "20000 read 9000000 # last\r"
-  expect_report(input, """
-    request  arrival_us  operation    block  half  latency_us  alt_half  alt_latency_us
-          1           0      write     5000  both        6006      both            6006
-          2         100       read     5000     b        8906         b            8906
-          3       20000       read  9000000     a       10006         a           10006
-
-    2 reads, 1 write
-                                predictive  alternating  change
-    reads on half a              1 (50.0%)    1 (50.0%)
-    reads on half b              1 (50.0%)    1 (50.0%)
-    reads held for a write               1            1
-    read latency, mean (us)           9456         9456    0.0%
-    read latency, median (us)         8906         8906    0.0%
-    read latency, p99 (us)           10006        10006    0.0%
-    read latency, max (us)           10006        10006    0.0%
-    write latency, mean (us)          6006         6006    0.0%
-    write latency, median (us)        6006         6006    0.0%
-    write latency, p99 (us)           6006         6006    0.0%
-    write latency, max (us)           6006         6006    0.0%
-    predictive reads: 0 faster, 0 slower, 2 the same
-
-    """)
+  report = expect_report("carriage_returns", input)
+  expect report.contains("2 reads, 1 write")
 }
 
 test "a trace's last line needs no ending" with scenarios {
-  expect_report(
-    "0 read 1\n10 write 50",
-    """
-      request  arrival_us  operation  block  half  latency_us  alt_half  alt_latency_us
-            1           0       read      1     a          12         a              12
-            2          10      write     50  both        3296      both            3296
-
-      1 read, 1 write
-                                  predictive  alternating  change
-      reads on half a             1 (100.0%)   1 (100.0%)
-      reads on half b               0 (0.0%)     0 (0.0%)
-      reads held for a write               0            0
-      read latency, mean (us)             12           12    0.0%
-      read latency, median (us)           12           12    0.0%
-      read latency, p99 (us)              12           12    0.0%
-      read latency, max (us)              12           12    0.0%
-      write latency, mean (us)          3296         3296    0.0%
-      write latency, median (us)        3296         3296    0.0%
-      write latency, p99 (us)           3296         3296    0.0%
-      write latency, max (us)           3296         3296    0.0%
-      predictive reads: 0 faster, 0 slower, 1 the same
-
-      """,
-  )
+  input = "0 read 1\n10 write 50"
+  report = expect_report("no_last_ending", input)
+  expect row(report, "2 10 write") == "50 both 3296 both 3296"
 }
