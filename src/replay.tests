@@ -1,8 +1,9 @@
 import random
-import ./disk { Block, BlockCount }
+import ./disk { Block }
 import ./ledger { ServedBy }
 import ./model { Habits }
 import ./protocol { Completion, HalfFailed, Operation }
+import ./trace { access }
 
 // Ten blocks to a cylinder.
 const geometry = Geometry { cylinders: 100, blocks_per_cylinder: 10 }
@@ -34,17 +35,6 @@ FakeHalves is Halves {
 }
 
 with Halves = halves(steady(100), steady(300))
-
-fn access(arrival: Micros, operation: Operation, block: Block, count: BlockCount = 1) -> Access {
-  Access {
-    arrival,
-    operation,
-    block,
-    count,
-    cylinder: block / 10,
-    last_cylinder: (block + count - 1) / 10,
-  }
-}
 
 fn outcome(served_by: ServedBy, done: Micros) -> Outcome { Outcome { served_by, done } }
 

@@ -1,9 +1,6 @@
 import ./disk { BlockCount }
 import ./ledger { Outcome, Share }
-
-fn access(arrival: Micros, operation: Operation, block: Size, count: BlockCount = 1) -> Access {
-  Access { arrival, operation, block, count, cylinder: 0, last_cylinder: 0 }
-}
+import ./trace { access }
 
 fn run_of(held_reads: Int, outcomes: [(ServedBy, Micros)]) -> Run {
   Run { held_reads, outcomes: outcomes.map(((served_by, done)) => Outcome { served_by, done }) }
@@ -146,7 +143,12 @@ fn Row.cells(self, served: Served) -> Text {
 test "any request has exactly one line, and any read is in one half's share" (drawn: List<Row>) {
   rows = each(drawn, drawn.map(row => Row { ..row, count: 1 }))
   shows_blocks = rows.any(row => row.count != 1)
-  requested = rows.map(row => access(row.arrival, row.operation, row.block, row.count))
+
+  // The largest disk has room for any of these blocks.
+  requested = rows.map(row => {
+    access(row.arrival, row.operation, row.block, row.count, blocks_per_cylinder: 1_000_000_000)
+  })
+
   comparison = Comparison {
     accesses: requested,
     predictive: run_of(0, rows.map(row => row.outcome(row.ours))),

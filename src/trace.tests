@@ -1,3 +1,21 @@
+// Builds a request for other modules' tests, without parsing a line.
+pub fn access(
+  arrival: Micros,
+  operation: Operation,
+  block: Block,
+  count: BlockCount = 1,
+  blocks_per_cylinder: Int = 10,
+) -> Access {
+  Access {
+    arrival,
+    operation,
+    block,
+    count,
+    cylinder: block / blocks_per_cylinder,
+    last_cylinder: (block + count - 1) / blocks_per_cylinder,
+  }
+}
+
 fn parse(text: Str) -> List<Access> {
   var trace = Trace.new(Geometry { cylinders: 10, blocks_per_cylinder: 10 })
   for line in text.lines() { trace.add_line(line) }
@@ -50,5 +68,5 @@ test "a damaged line is refused or lies on the disk" (position: u8, new_byte: u8
   line[Int(position) % line.size] = new_byte
   var trace = Trace.new(Geometry { cylinders: 10, blocks_per_cylinder: 10 })
   trace.add_line(line) catch _ { return }
-  expect trace.accesses.all(access => access.block + access.count <= 100)
+  expect trace.accesses.all(found => found.block + found.count <= 100)
 }
