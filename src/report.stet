@@ -14,48 +14,48 @@ pub data Comparison {
   shares_reads: Bool = false,
 } where predictive.outcomes.size == accesses.size and alternating.outcomes.size == accesses.size
 
-const usual_headings: List<Text> = [
-  "request", "arrival_us", "operation", "block", "half", "latency_us", "alt_half", "alt_latency_us",
-]
-
-// Where the `blocks` column goes, if there is one.
-const blocks_column = 4
+// The columns of a request's line, from left to right. Each one's name is its heading.
+type Column =
+  | request
+  | arrival_us
+  | operation
+  | block
+  | blocks
+  | half
+  | latency_us
+  | alt_half
+  | alt_latency_us
 
 // If every request covers one block, the report leaves out the counts of blocks.
 fn Comparison.has_long_request(self) -> Bool { @accesses.any(access => access.count > 1) }
 
 // Writes a heading and a line for each request. A trace may be long, so the lines aren't kept.
 pub fn Comparison.write_requests<E>(self, add: fn([u8]) fails E) {
-  shows_blocks = @has_long_request()
-  var headings = usual_headings
-  if shows_blocks { headings.insert(blocks_column, "blocks") }
-
-  var widths: List<Size> = headings.map(heading => heading.size)
+  columns = Column.all.filter(column => column is not :blocks or @has_long_request())
+  var widths: List<Size> = columns.map(column => column.name.size)
   for index in 0..@accesses.size {
-    for column, cell in @request_cells(index, shows_blocks) {
-      widths[column] = max(widths[column], cell.size)
-    }
+    for at, column in columns { widths[at] = max(widths[at], @cell(column, index).size) }
   }
 
-  add(aligned(headings, widths))
-  for index in 0..@accesses.size { add(aligned(@request_cells(index, shows_blocks), widths)) }
+  add(aligned(columns.map(column => "{column.name}"), widths))
+  for index in 0..@accesses.size {
+    add(aligned(columns.map(column => @cell(column, index)), widths))
+  }
 }
 
-fn Comparison.request_cells(self, index: Size, shows_blocks: Bool) -> List<Text> {
+fn Comparison.cell(self, column: Column, index: Size) -> Text {
   access = @accesses[index]
-  var cells: List<Text> = [
-    "{id_of(index)}",
-    "{access.arrival}",
-    access.operation.name,
-    "{access.block}",
-    label(@predictive.outcomes[index].served_by),
-    "{@latency(@predictive, index)}",
-    label(@alternating.outcomes[index].served_by),
-    "{@latency(@alternating, index)}",
-  ]
-
-  if shows_blocks { cells.insert(blocks_column, "{access.count}") }
-  cells
+  match column {
+    :request => "{id_of(index)}"
+    :arrival_us => "{access.arrival}"
+    :operation => access.operation.name
+    :block => "{access.block}"
+    :blocks => "{access.count}"
+    :half => label(@predictive.outcomes[index].served_by)
+    :latency_us => "{@latency(@predictive, index)}"
+    :alt_half => label(@alternating.outcomes[index].served_by)
+    :alt_latency_us => "{@latency(@alternating, index)}"
+  }
 }
 
 fn label(served_by: ServedBy) -> Text {
@@ -67,9 +67,9 @@ fn label(served_by: ServedBy) -> Text {
 
 fn aligned(cells: [Text], widths: [Size]) -> Text {
   var line = ""
-  for column, cell in cells {
-    if column > 0 { line.add("  ") }
-    line.add(cell.pad_start(widths[column]))
+  for at, cell in cells {
+    if at > 0 { line.add("  ") }
+    line.add(cell.pad_start(widths[at]))
   }
 
   line + "\n"
