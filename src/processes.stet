@@ -14,8 +14,8 @@ const max_line_bytes = 4_096
 // the balancer is suspended, as by Ctrl-Z, but however long that lasts, it uses up only one part.
 const timeout_parts = 10
 
-// Passing on a batch of messages counts for at most this much of the time limit. Any more is down
-// to whoever reads them. But if none of it counted, a half could put off the limit by talking.
+// Passing on a batch of messages counts for at most this much of the time limit. If none of it
+// counted, a half could put off the limit by talking.
 const max_relay_time = 1ms
 
 // A half may explain a bad answer just after giving it, so it isn't killed at once.
@@ -124,9 +124,18 @@ fn Processes.wait_until(edit self, half: Half, is_ready: fn(Link) -> Bool) {
     tasks.limit_waits(limit, () => @running.wait())
     woke = Clock.monotonic()
     @handle_events()
-    time_left -= min(woke - began, limit) + min(Clock.monotonic() - woke, max_relay_time)
+    time_left -= charge_for_waiting(woke - began, limit)
+    time_left -= charge_for_relaying(Clock.monotonic() - woke)
   }
 }
+
+// How much of the time limit a wait uses up. If it lasted longer than its own `limit`, the balancer
+// was suspended, which isn't the half's fault.
+fn charge_for_waiting(elapsed: Duration, limit: Duration) -> Duration { min(elapsed, limit) }
+
+// How much of the time limit is used up by passing on a batch of messages. Any more than
+// `max_relay_time` is down to a slow reader, which isn't the half's fault either.
+fn charge_for_relaying(elapsed: Duration) -> Duration { min(elapsed, max_relay_time) }
 
 fn Processes.handle_events(edit self) {
   while @running.next() is some(event) { @handle(event) }
