@@ -15,7 +15,7 @@ fn talk_to(half: Half, script: Script) -> Text {
   var heard = ""
   with Halves = edit halves {
     for index in 0..2 {
-      Halves.send(half, Request { index, sent: 0, operation: :read, block: 5 })
+      Halves.send(half, Request { index, sent: 0, operation: :read, block: 5, count: 1 })
     }
 
     for _ in 1..=2 {
@@ -102,7 +102,7 @@ test "a half that has answered may then be idle for longer than the time limit" 
   var halves = start_halves()
   with Halves = edit halves {
     for (half, index) in [(Half.a, 0), (Half.b, 1), (Half.b, 2)] {
-      Halves.send(half, Request { index, sent: 0, operation: :read, block: 5 })
+      Halves.send(half, Request { index, sent: 0, operation: :read, block: 5, count: 1 })
       expect Halves.receive(half) == :completed(Completion { index, took: 5, head: 0 })
     }
   }

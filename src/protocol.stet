@@ -21,13 +21,7 @@ pub fn id_of(index: Int) -> Int {
 // A line may have the id 0, whose index of -1 is that of no request in a trace.
 fn index_of(id: Int) -> Int { id - 1 }
 
-pub data Request {
-  index: Int,
-  sent: Micros,
-  operation: Operation,
-  block: Block,
-  count: BlockCount = 1,
-}
+pub data Request { index: Int, sent: Micros, operation: Operation, block: Block, count: BlockCount }
 
 pub fn Request.span(self) -> Span { Span { block: @block, count: @count } }
 

@@ -55,7 +55,7 @@ pub type Queue {
     }
   }
 
-pub fn Queue.new(slots: Size, shares_reads: Bool = false) -> Queue {
+pub fn Queue.new(slots: Size, shares_reads: Bool) -> Queue {
   claim result.jobs.size == 0 and result.reported_head == 0 and result.shares_reads == shares_reads
 
   Queue { write_ends: Peaks.new(slots), shares_reads }

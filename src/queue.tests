@@ -12,7 +12,7 @@ fn job(operation: Operation, block: Cylinder, count: BlockCount = 1, index: Int 
 }
 
 test "a block is out of date until the last of its writes is complete" {
-  var queue = Queue.new(30)
+  var queue = Queue.new(30, shares_reads: false)
   for each_job in [job(:write, 5), job(:read, 6), job(:write, 4, count: 2)] { queue.add(each_job) }
   expect queue.is_up_to_date(Place { start: 6, end: 7 })
 
@@ -25,7 +25,7 @@ test "a block is out of date until the last of its writes is complete" {
 }
 
 test "a read is out of date if it shares any block with a write, and not if it's adjacent" {
-  var queue = Queue.new(30)
+  var queue = Queue.new(30, shares_reads: false)
   queue.add(job(:write, 5, count: 3))
   start = each(0..10)
   place = Place { start, end: start + each(1..10) }
@@ -34,7 +34,7 @@ test "a read is out of date if it shares any block with a write, and not if it's
 }
 
 test "the head is predicted at the last job, or where an idle half reported it" {
-  var queue = Queue.new(30)
+  var queue = Queue.new(30, shares_reads: false)
   expect queue.predicted_head() == 0
 
   queue.add(job(:read, 5))
@@ -48,7 +48,7 @@ test "the head is predicted at the last job, or where an idle half reported it" 
 }
 
 test "a long job leaves the head on its last block, and counts until it's complete" {
-  var queue = Queue.new(30)
+  var queue = Queue.new(30, shares_reads: false)
   queue.add(job(:read, 5, count: 8))
   queue.add(job(:write, 20, count: 3))
   expect queue.predicted_head() == 22 and queue.extra_blocks == 7 + 2

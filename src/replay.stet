@@ -23,7 +23,7 @@ import ./waiting { Waiting }
 
 // `outcomes` is in the trace's order. `held_reads` counts the reads that had to wait for a write.
 // `shares` has the reads for which nothing was sent, by index.
-pub data Run { outcomes: List<Outcome>, held_reads: Int, shares: Map<Size, Share> = Map() }
+pub data Run { outcomes: List<Outcome>, held_reads: Int, shares: Map<Size, Share> }
 
 type Replay {
   accesses: [Access],
@@ -83,12 +83,7 @@ type Replay {
   claim @waiting.layout.fits(@accesses)
   claim has_right_places(@a.queue, @waiting.layout) and has_right_places(@b.queue, @waiting.layout)
 
-pub fn run(
-  accesses: [Access],
-  geometry: Geometry,
-  policy: Policy,
-  shares_reads: Bool = false,
-) -> Run {
+pub fn run(accesses: [Access], geometry: Geometry, policy: Policy, shares_reads: Bool) -> Run {
   proved require trace.is_valid(accesses, geometry)
   claim never uses Halves.send except [Side.send]
   claim never uses Side.send except [Replay.route_read, Replay.mirror_write]

@@ -36,36 +36,41 @@ FakeHalves is Halves {
 
 with Halves = halves(steady(100), steady(300))
 
+fn run_unshared(accesses: [Access], policy: Policy) -> Run {
+  run(accesses, geometry, policy, shares_reads: false)
+}
+
 fn outcome(served_by: ServedBy, done: Micros) -> Outcome { Outcome { served_by, done } }
 
 test "an empty trace sends nothing" {
-  expect run([], geometry, each(Policy.all)) == Run { outcomes: [], held_reads: 0 }
+  expect run_unshared([], each(Policy.all)) == Run { outcomes: [], held_reads: 0, shares: Map() }
   expect Halves.send never called
 }
 
 test "a read waits for a write, and goes to the half that completes it first" {
   accesses = [access(0, :write, 5), access(10, :read, 5), access(20, :read, 5)]
-  expect run(accesses, geometry, each(Policy.all)) == Run {
+  expect run_unshared(accesses, each(Policy.all)) == Run {
     outcomes: [outcome(:both, 300), outcome(:one(:a), 200), outcome(:one(:a), 300)],
     held_reads: 2,
+    shares: Map(),
   }
 }
 
 test "a read that arrives as one half completes the write doesn't wait"
     with Halves = halves(steady(300), steady(100)) {
-  expect run([access(0, :write, 5), access(100, :read, 5)], geometry, each(Policy.all))
-    == Run { outcomes: [outcome(:both, 300), outcome(:one(:b), 200)], held_reads: 0 }
+  expect run_unshared([access(0, :write, 5), access(100, :read, 5)], each(Policy.all))
+    == Run { outcomes: [outcome(:both, 300), outcome(:one(:b), 200)], held_reads: 0, shares: Map() }
 }
 
 test "a waiting read also waits for a later write of its block" {
   accesses = [access(0, :write, 5), access(10, :read, 5), access(20, :write, 5)]
-  expect run(accesses, geometry, each(Policy.all)).outcomes[1] == outcome(:one(:a), 300)
+  expect run_unshared(accesses, each(Policy.all)).outcomes[1] == outcome(:one(:a), 300)
 }
 
 test "reads that are released in the same microsecond keep the trace's order"
     with Halves = halves(Habits { times: [100, 0, 10, 10] }, steady(300)) {
   accesses = [access(0, :write, 5), access(0, :write, 6), access(1, :read, 6), access(2, :read, 5)]
-  expect run(accesses, geometry, each(Policy.all)).outcomes[2..]
+  expect run_unshared(accesses, each(Policy.all)).outcomes[2..]
     == [outcome(:one(:a), 110), outcome(:one(:a), 120)]
 }
 
@@ -73,12 +78,12 @@ test "a released read may go to any half that completes the write in that micros
     with Halves = halves(Habits { times: [100, 0, 10] }, steady(100)) {
   // Both halves complete the write at 100, and by then it's a's turn again.
   accesses = [access(0, :read, 7), access(0, :write, 5), access(1, :read, 5), access(2, :read, 8)]
-  expect run(accesses, geometry, :alternating).outcomes[2] == outcome(:one(:a), 110)
+  expect run_unshared(accesses, :alternating).outcomes[2] == outcome(:one(:a), 110)
 }
 
 test "a waiting read doesn't hold up a read of another block" {
   accesses = [access(0, :write, 5), access(10, :read, 5), access(20, :read, 6)]
-  expect run(accesses, geometry, :predictive).outcomes[2] == outcome(:one(:a), 200)
+  expect run_unshared(accesses, :predictive).outcomes[2] == outcome(:one(:a), 200)
 }
 
 test "a read waits for every write that overlaps it, even a later one, and is held once" {
@@ -89,7 +94,7 @@ test "a read waits for every write that overlaps it, even a later one, and is he
     access(150, :write, 7),
   ]
 
-  found = run(accesses, geometry, each(Policy.all))
+  found = run_unshared(accesses, each(Policy.all))
   expect found.outcomes[2] == outcome(:one(:a), 400) and found.held_reads == 1
 }
 
@@ -100,7 +105,7 @@ test "a read that's merely adjacent to two writes doesn't wait" {
     access(10, :read, 5, count: 4),
   ]
 
-  expect run(accesses, geometry, each(Policy.all)).held_reads == 0
+  expect run_unshared(accesses, each(Policy.all)).held_reads == 0
 }
 
 test "one write releases reads of different blocks in the trace's order, past one that waits on" {
@@ -112,7 +117,7 @@ test "one write releases reads of different blocks in the trace's order, past on
     access(3, :read, 0, count: 11),
   ]
 
-  expect run(accesses, geometry, each(Policy.all)).outcomes[2..]
+  expect run_unshared(accesses, each(Policy.all)).outcomes[2..]
     == [outcome(:one(:a), 300), outcome(:one(:a), 500), outcome(:one(:a), 400)]
 }
 
@@ -120,7 +125,7 @@ test "only the predictive policy keeps each head in its own region" {
   var spaced = List<Access>()
   for index, block in [0, 990, 991, 1] { spaced.push(access(index * 1_000, :read, block)) }
   (policy, expected) = each((Policy.predictive, "abba"), (Policy.alternating, "abab"))
-  _ = run(spaced, geometry, policy)
+  _ = run_unshared(spaced, policy)
   expect Halves.send.calls.map(call => call.args.half.name).join("") == expected
 }
 
@@ -133,7 +138,7 @@ test "a busy half is judged by its last block, and a read by its first" {
     access(1, :read, block, count: 2),
   ]
 
-  expect run(accesses, geometry, :predictive).outcomes[2].served_by == :one(expected)
+  expect run_unshared(accesses, :predictive).outcomes[2].served_by == :one(expected)
 }
 
 test "an idle half is judged by where it said that its head was"
@@ -141,7 +146,7 @@ test "an idle half is judged by where it said that its head was"
   // Half a serves cylinder 0 and then parks on 99, so it's the nearer to 99 and the farther from 0.
   (block, expected) = each((990, Half.a), (0, Half.b))
   accesses = [access(0, :write, 1), access(1_000, :read, 0), access(2_000, :read, block)]
-  expect run(accesses, geometry, :predictive).outcomes[1..]
+  expect run_unshared(accesses, :predictive).outcomes[1..]
     == [outcome(:one(:b), 1_100), outcome(:one(expected), 2_100)]
 }
 
@@ -211,7 +216,7 @@ fn run_with_answer(half: Half, answer: Halves.receive) -> Run {
   }
 
   Halves.receive.answer_next(answer)
-  run([access(1, if half is :a { :read } else { :write }, 0)], geometry, :predictive)
+  run_unshared([access(1, if half is :a { :read } else { :write }, 0)], :predictive)
 }
 
 test "a completion that can't be right fails the run" {
@@ -292,7 +297,7 @@ test "a half has completed a block's writes before a read of it reaches that hal
   pace_b: Pace,
 ) {
   with Halves = halves(habits(pace_a), habits(pace_b)) {
-    _ = run(trace_of(steps), geometry, policy)
+    _ = run_unshared(trace_of(steps), policy)
     expect before Halves.send(half, request) {
       request.operation is :write or Halves.send.calls.all(call => {
         earlier = call.args.request
@@ -313,7 +318,7 @@ test "a read is served whole and once, and a write ends with the slower half" (
 ) {
   with Halves = halves(habits(pace_a), habits(pace_b)) {
     accesses = trace_of(steps)
-    outcomes = run(accesses, geometry, policy).outcomes
+    outcomes = run_unshared(accesses, policy).outcomes
     expect outcomes.size == steps.size
     for index, step in steps {
       sent_to = Halves.send.calls

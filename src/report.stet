@@ -7,12 +7,8 @@ import ./replay { Run }
 import ./statistics { summarize }
 import ./trace { Access }
 
-pub data Comparison {
-  accesses: [Access],
-  predictive: Run,
-  alternating: Run,
-  shares_reads: Bool = false,
-} where predictive.outcomes.size == accesses.size and alternating.outcomes.size == accesses.size
+pub data Comparison { accesses: [Access], predictive: Run, alternating: Run, shares_reads: Bool }
+  where predictive.outcomes.size == accesses.size and alternating.outcomes.size == accesses.size
 
 // The columns of a request's line, from left to right. Each one's name is its heading.
 type Column =

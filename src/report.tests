@@ -3,10 +3,19 @@ import ./ledger { Outcome, Share }
 import ./trace { access }
 
 fn run_of(held_reads: Int, outcomes: [(ServedBy, Micros)]) -> Run {
-  Run { held_reads, outcomes: outcomes.map(((served_by, done)) => Outcome { served_by, done }) }
+  Run {
+    outcomes: outcomes.map(((served_by, done)) => Outcome { served_by, done }),
+    held_reads,
+    shares: Map(),
+  }
 }
 
-const accesses: List<Access> = [
+// Compares two runs in which reads weren't to be shared.
+fn compare(accesses: [Access], take predictive: Run, take alternating: Run) -> Comparison {
+  Comparison { accesses, predictive, alternating, shares_reads: false }
+}
+
+const sample_accesses: List<Access> = [
   access(0, :write, 5),
   access(10, :read, 5),
   access(20, :read, 1_234_567),
@@ -14,11 +23,11 @@ const accesses: List<Access> = [
 ]
 
 fn sample() -> Comparison {
-  Comparison {
-    accesses,
+  compare(
+    sample_accesses,
     predictive: run_of(1, [(:both, 110), (:one(:a), 110), (:one(:a), 220), (:one(:a), 330)]),
     alternating: run_of(0, [(:both, 100), (:one(:a), 110), (:one(:b), 820), (:one(:a), 330)]),
-  }
+  )
 }
 
 test "each request has one line, with its latency under both policies" {
@@ -62,7 +71,7 @@ test "each policy has its own count of shared reads" {
 }
 
 test "an empty trace has no latencies" {
-  empty = Comparison { accesses: [], predictive: run_of(0, []), alternating: run_of(0, []) }
+  empty = compare([], predictive: run_of(0, []), alternating: run_of(0, []))
   expect empty.summary() == """
     0 reads, 0 writes
                             predictive  alternating  change
@@ -76,11 +85,7 @@ test "an empty trace has no latencies" {
 
 test "a long write alone brings in the rows of blocks read" {
   written = run_of(0, [(:both, 10)])
-  comparison = Comparison {
-    accesses: [access(0, :write, 5, count: 2)],
-    predictive: written,
-    alternating: written,
-  }
+  comparison = compare([access(0, :write, 5, count: 2)], predictive: written, alternating: written)
 
   summary = comparison.summary()
   expect summary.lines()[4..6].map(line => line.words().list().join(" "))
@@ -89,11 +94,8 @@ test "a long write alone brings in the rows of blocks read" {
 
 test "a read that the predictive policy served later counts as slower" {
   original = sample()
-  swapped = Comparison {
-    accesses,
-    predictive: original.alternating,
-    alternating: original.predictive,
-  }
+  swapped =
+    compare(sample_accesses, predictive: original.alternating, alternating: original.predictive)
 
   expect swapped.verdict() == "predictive reads: 0 faster, 1 slower, 2 the same"
 }
@@ -107,11 +109,7 @@ test "each row of latencies has its own measure" {
   reads = List.filled_by(200, _ => access(0, :read, 0))
   ours = List.filled_by(200, index => (ServedBy.one(:a), Micros((index + 1).pow(2))))
   naive = ours.map(((served_by, done)) => (served_by, Micros(2 * done)))
-  comparison = Comparison {
-    accesses: reads,
-    predictive: run_of(0, ours),
-    alternating: run_of(0, naive),
-  }
+  comparison = compare(reads, predictive: run_of(0, ours), alternating: run_of(0, naive))
 
   expect comparison.latency_rows(:read).map(row => row.join(" ")) == [
     "read latency, mean (us) 13434 26867 -50.0%",
@@ -149,11 +147,11 @@ test "any request has exactly one line, and any read is in one half's share" (dr
     access(row.arrival, row.operation, row.block, row.count, blocks_per_cylinder: 1_000_000_000)
   })
 
-  comparison = Comparison {
-    accesses: requested,
+  comparison = compare(
+    requested,
     predictive: run_of(0, rows.map(row => row.outcome(row.ours))),
     alternating: run_of(0, rows.map(row => row.outcome(row.naive))),
-  }
+  )
 
   var output = List<u8>()
   comparison.write_requests(bytes => output.extend(bytes))

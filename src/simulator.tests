@@ -19,7 +19,8 @@ test "a cylinder that's read in order takes one turn, even if its blocks don't d
   var simulator = Simulator.new(Geometry { cylinders: 1, blocks_per_cylinder: slots }, :a)
   var total = 0
   for block in 0..slots {
-    total += simulator.serve(Request { index: block, sent: 0, operation: :read, block }).took
+    request = Request { index: block, sent: 0, operation: :read, block, count: 1 }
+    total += simulator.serve(request).took
   }
 
   expect total == turn_micros
@@ -56,7 +57,7 @@ test "a request takes its seek and under two turns" (
 ) {
   var simulator = Simulator.new(shape, half)
   block = n % shape.blocks()
-  completion = simulator.serve(Request { index: 0, sent, operation: :read, block })
+  completion = simulator.serve(Request { index: 0, sent, operation: :read, block, count: 1 })
   seek = shape.seek_micros(0, completion.head)
   expect completion.head == block / shape.blocks_per_cylinder
   expect seek <= completion.took < seek + 2 * turn_micros
@@ -97,7 +98,8 @@ test "each request is served the next time that its block comes round" (
     done = (pass + 1) * 6_000 / per_turn - lead
     last_pass = pass
     head = visit.cylinder
-    request = Request { index, sent, operation: :read, block: head * per_turn + slot }
+    block = head * per_turn + slot
+    request = Request { index, sent, operation: :read, block, count: 1 }
     expect simulator.serve(request) == Completion { index, took: done - started, head }
   }
 }
