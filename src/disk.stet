@@ -22,7 +22,9 @@ pub spec fn Span.overlaps(self, other: Span) -> Bool {
 }
 
 // These two limits keep every block's number within 64 bits.
-pub type Count = Int where 1 <= it <= 1_000_000_000
+pub type CylinderCount = Int where 1 <= it <= 1_000_000_000
+pub type BlocksPerCylinder = Int where 1 <= it <= 1_000_000_000
+
 pub type Cylinder = Int where 0 <= it < 1_000_000_000
 
 pub proof fn overlapping_is_sharing_a_block(one: Span, other: Span) {
@@ -35,7 +37,7 @@ pub proof fn overlapping_is_sharing_a_block(one: Span, other: Span) {
   }
 }
 
-pub data Geometry { cylinders: Count, blocks_per_cylinder: Count }
+pub data Geometry { cylinders: CylinderCount, blocks_per_cylinder: BlocksPerCylinder }
 
 pub const default_cylinders = 10_000
 pub const default_blocks_per_cylinder = 1_000

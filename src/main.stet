@@ -15,9 +15,9 @@ import ./trace { Access, Trace }
 
 // Compares read policies for a two-disk mirror.
 data Options {
-  cylinders: disk.Count = disk.default_cylinders,  // the cylinders on each half
+  cylinders: disk.CylinderCount = disk.default_cylinders,  // the cylinders on each half
   // the blocks on each cylinder
-  blocks_per_cylinder: disk.Count = disk.default_blocks_per_cylinder,
+  blocks_per_cylinder: disk.BlocksPerCylinder = disk.default_blocks_per_cylinder,
   command: Subcommand,
 }
 

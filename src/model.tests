@@ -70,8 +70,8 @@ fn Model.settle(edit self, now: Int) {
   loop {
     if @disks.find_where(disk => disk.is_finishing()) is some(side) {
       @finish(side, now)
-    } else if @waiting.find_where(index => not @allowed_sides(index).is_empty()) is some(place) {
-      @route(@waiting.remove(place))
+    } else if @waiting.find_where(index => not @allowed_sides(index).is_empty()) is some(at) {
+      @route(@waiting.remove(at))
     } else {
       return
     }

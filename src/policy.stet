@@ -7,21 +7,21 @@ pub type Policy = predictive | alternating
 // How one half would do with a read that's sent now.
 pub data Forecast { is_up_to_date: Bool, queue_length: Size, head: Cylinder, cost: Micros }
 
-// Predicts how long it would take a half to get its head to the `target` cylinder. `extra_blocks`
+// Predicts how long it would take a half to get its head to the `target` cylinder. `further_blocks`
 // counts the blocks of its queued requests, apart from the first of each.
 pub fn predicted_cost(
   geometry: Geometry,
   queue_length: Size,
-  extra_blocks: Size,
+  further_blocks: Size,
   head: Cylinder,
   target: Cylinder,
 ) -> Micros {
   // A half that has anything to do first never looks free.
-  claim if queue_length > 0 or extra_blocks == 0 {
+  claim if queue_length > 0 or further_blocks == 0 {
     (result == 0) == (queue_length == 0 and head == target)
   }
 
-  transfer = extra_blocks * turn_micros / geometry.blocks_per_cylinder
+  transfer = further_blocks * turn_micros / geometry.blocks_per_cylinder
   queue_length * geometry.typical_request_micros() + transfer + geometry.seek_micros(head, target)
 }
 
@@ -44,7 +44,7 @@ pub proof fn shorter_and_nearer_costs_less(
 }
 
 // Returns none if the read has to wait. `turn` is the half that didn't get the previous read. It
-// also settles ties, which are common, since a write leaves both heads in the same place.
+// also settles ties, which are common, since a write leaves both heads on the same cylinder.
 pub fn Policy.choose(self, turn: Half, a: Forecast, b: Forecast) -> Half? {
   claim (result is none) == (not a.is_up_to_date and not b.is_up_to_date)
   claim if result == :a { a.is_up_to_date }

@@ -11,7 +11,7 @@ test "the cost is a typical request for each one in the queue, and then the seek
   expect predicted_cost(geometry, 2, 0, 2_500, 0) == 2 * 9_195 + 5_500
 }
 
-test "the queue's further blocks cost their share of a turn, rounded down" {
+test "the queue's further blocks cost their part of a turn, rounded down" {
   expect predicted_cost(geometry, 1, 899, 7, 7) == 9_195 + 5_394
   expect predicted_cost(Geometry { ..geometry, blocks_per_cylinder: 7 }, 2, 6, 7, 7)
     == 2 * 9_195 + 5_142

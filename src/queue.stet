@@ -22,7 +22,7 @@ pub type Queue {
   // searching the jobs, of which an overloaded half has very many.
   write_ends: Peaks,
   // How many blocks the jobs have in all, not counting the first of each.
-  pub readonly extra_blocks: Size = 0,
+  pub readonly further_blocks: Size = 0,
   // Where the half last said that its head was.
   pub readonly reported_head: Cylinder = 0,
   // If reads are shared, no two that are queued have the same blocks, and `read_indexes` finds each
@@ -41,7 +41,7 @@ pub type Queue {
       == if @write_ends.height(slot) == 0 { 0 } else { 1 }
   }
 
-  claim @extra_blocks == @jobs.items().sum(job => job.request.count - 1)
+  claim @further_blocks == @jobs.items().sum(job => job.request.count - 1)
 
   claim every span: Span {
     if @shares_reads {
@@ -128,7 +128,7 @@ pub fn Queue.add(edit self, job: Job) {
     @read_indexes[job.request.span()] = job.request.index
   }
 
-  @extra_blocks += job.request.count - 1
+  @further_blocks += job.request.count - 1
   @jobs.push_back(job)
 }
 
@@ -140,7 +140,7 @@ pub fn Queue.complete_first(edit self, head: Cylinder) -> Job {
 
   job = @jobs.pop_front() else panic("the queue has a job")
   @reported_head = head
-  @extra_blocks -= job.request.count - 1
+  @further_blocks -= job.request.count - 1
   if job.request.operation is :write {
     @write_ends.set(job.place.start, 0)
   } else if @shares_reads {

@@ -51,10 +51,10 @@ test "a long job leaves the head on its last block, and counts until it's comple
   var queue = Queue.new(30, shares_reads: false)
   queue.add(job(:read, 5, count: 8))
   queue.add(job(:write, 20, count: 3))
-  expect queue.predicted_head() == 22 and queue.extra_blocks == 7 + 2
+  expect queue.predicted_head() == 22 and queue.further_blocks == 7 + 2
 
   _ = queue.complete_first(12)
-  expect queue.extra_blocks == 2
+  expect queue.further_blocks == 2
 }
 
 test "a read is found by exactly its blocks, until it's complete" {

@@ -118,7 +118,7 @@ fn Replay.complete_if_due(edit self, half: Half, edit released: Heap<Size>) {
 // with this index.
 fn Replay.release_reads(edit self, half: Half, write_index: Size, edit released: Heap<Size>) {
   proved require write_index < @accesses.size
-  proved require @are_arrived_reads(released.items()) and @has_placed_all(released.items())
+  proved require @are_arrived_reads(released.items()) and @accounts_for_all(released.items())
   proved require every index, access in @accesses {
     if @waiting.has(index) {
       @side(half.other()).queue.owes_write(access.span())

@@ -57,6 +57,6 @@ fn Replay.forecast(self, half: Half, job: Job) -> Forecast {
     is_up_to_date: backlog.is_up_to_date(job.place),
     queue_length: backlog.jobs.size,
     head,
-    cost: predicted_cost(@geometry, backlog.jobs.size, backlog.extra_blocks, head, job.cylinder),
+    cost: predicted_cost(@geometry, backlog.jobs.size, backlog.further_blocks, head, job.cylinder),
   }
 }

@@ -55,7 +55,7 @@ spec fn Replay.has_dealt_with_only(self, read: Request, start: Replay) -> Bool {
 
 // Whether each write so far has gone once to each half, and each read has gone to one, is
 // waiting or has shared. `in_hand` has the reads that are about to be routed.
-spec fn Replay.has_placed_all(self, in_hand: [Size]) -> Bool {
+spec fn Replay.accounts_for_all(self, in_hand: [Size]) -> Bool {
   every index, access in @accesses {
     if index < @ledger.size {
       match access.operation {
@@ -91,9 +91,9 @@ spec fn Replay.must_wait(self, span: Span) -> Bool {
 spec fn Replay.is_best_half(self, half: Half, job: Job) -> Bool {
   if @side(half).queue.owes_write(job.request.span()) { return false }
   if @side(half.other()).queue.owes_write(job.request.span()) { return true }
-  ours = @cost_on(half, job)
-  theirs = @cost_on(half.other(), job)
-  if @policy == :alternating or ours == theirs { half == @turn } else { ours < theirs }
+  here = @cost_on(half, job)
+  there = @cost_on(half.other(), job)
+  if @policy == :alternating or here == there { half == @turn } else { here < there }
 }
 
 // README.md's formula for a read's cost. It's kept apart from `predicted_cost`, which it checks.
@@ -114,11 +114,11 @@ spec fn Replay.holds_only_what_it_must(self) -> Bool {
 
 // This holds between the steps of one moment's work.
 spec fn Replay.is_settled_but_for(self, released: [Size]) -> Bool {
-  @are_arrived_reads(released) and @has_placed_all(released) and @holds_only_what_it_must()
+  @are_arrived_reads(released) and @accounts_for_all(released) and @holds_only_what_it_must()
 }
 
 // This holds between one moment's work and the next.
-spec fn Replay.is_settled(self) -> Bool { @has_placed_all([]) and @holds_only_what_it_must() }
+spec fn Replay.is_settled(self) -> Bool { @accounts_for_all([]) and @holds_only_what_it_must() }
 
 // Whether the ledger has just the completions that this half has reached, at the times it reported.
 spec fn has_completions(entries: [Progress], half: Half, side: Side) -> Bool {

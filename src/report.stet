@@ -105,16 +105,17 @@ pub fn Comparison.summary(self) -> Text {
   "{counts}\n{unicode.format_table(rows, [:left, :right, :right, :right])}{@verdict()}\n"
 }
 
-// A row for each half, with its share of the reads. Each read counts for its `weight`.
+// A row for each half, with its part of the reads. Each read counts for its `weight`.
 fn Comparison.split_rows(self, what: Str, weight: fn(Access) -> Int) -> List<List<Text>> {
   Half.all.map(half => [
     "{what} on half {half.name}",
-    @share(@predictive, half, weight),
-    @share(@alternating, half, weight),
+    @split_cell(@predictive, half, weight),
+    @split_cell(@alternating, half, weight),
   ])
 }
 
-fn Comparison.share(self, run: Run, half: Half, weight: fn(Access) -> Int) -> Text {
+// How much of the reads this half served, as a number and a percentage.
+fn Comparison.split_cell(self, run: Run, half: Half, weight: fn(Access) -> Int) -> Text {
   var served = 0, total = 0
   for index, access in @accesses {
     if access.operation is :read { total += weight(access) }
@@ -126,35 +127,46 @@ fn Comparison.share(self, run: Run, half: Half, weight: fn(Access) -> Int) -> Te
 
 // There are no rows for an operation that the trace doesn't have.
 fn Comparison.latency_rows(self, operation: Operation) -> List<List<Text>> {
-  ours = summarize(@latencies(@predictive, operation)) else return []
-  naive = summarize(@latencies(@alternating, operation)) else return []
+  predictive = summarize(@latencies(@predictive, operation)) else return []
+  alternating = summarize(@latencies(@alternating, operation)) else return []
   [
-    latency_row(operation, "mean", ours.mean, naive.mean),
-    latency_row(operation, "median", ours.median, naive.median),
-    latency_row(operation, "p99", ours.p99, naive.p99),
-    latency_row(operation, "max", ours.max, naive.max),
+    latency_row(operation, "mean", predictive.mean, alternating.mean),
+    latency_row(operation, "median", predictive.median, alternating.median),
+    latency_row(operation, "p99", predictive.p99, alternating.p99),
+    latency_row(operation, "max", predictive.max, alternating.max),
   ]
 }
 
-fn latency_row(operation: Operation, measure: Str, ours: Micros, naive: Micros) -> List<Text> {
-  ["{operation.name} latency, {measure} (us)", "{ours}", "{naive}", change(ours, naive)]
+fn latency_row(
+  operation: Operation,
+  measure: Str,
+  predictive: Micros,
+  alternating: Micros,
+) -> List<Text> {
+  [
+    "{operation.name} latency, {measure} (us)",
+    "{predictive}",
+    "{alternating}",
+    change(predictive, alternating),
+  ]
 }
 
-fn change(ours: Micros, naive: Micros) -> Text {
-  if naive == 0 { return "n/a" }
-  sign = if ours > naive { "+" } else if ours < naive { "-" } else { "" }
-  "{sign}{percent((ours - naive).abs(), naive)}"
+fn change(predictive: Micros, alternating: Micros) -> Text {
+  if alternating == 0 { return "n/a" }
+  sign = if predictive > alternating { "+" } else if predictive < alternating { "-" } else { "" }
+  "{sign}{percent((predictive - alternating).abs(), alternating)}"
 }
 
 fn percent(part: Int, whole: Int) -> Text { "{(100.0 * F64(part) / F64(whole)).to_fixed(1)}%" }
 
 fn Comparison.verdict(self) -> Text {
-  naive = @latencies(@alternating, :read)
+  alternating = @latencies(@alternating, :read)
   var faster = 0, slower = 0
-  for index, ours in @latencies(@predictive, :read) {
-    if ours < naive[index] { faster += 1 }
-    if ours > naive[index] { slower += 1 }
+  for at, predictive in @latencies(@predictive, :read) {
+    if predictive < alternating[at] { faster += 1 }
+    if predictive > alternating[at] { slower += 1 }
   }
 
-  "predictive reads: {faster} faster, {slower} slower, {naive.size - faster - slower} the same"
+  same = alternating.size - faster - slower
+  "predictive reads: {faster} faster, {slower} slower, {same} the same"
 }

@@ -107,9 +107,10 @@ test "there's no change from a latency of zero" {
 test "each row of latencies has its own measure" {
   // The latencies are the squares from 1 to 200, and twice those, so that no two measures agree.
   reads = List.filled_by(200, _ => access(0, :read, 0))
-  ours = List.filled_by(200, index => (ServedBy.one(:a), Micros((index + 1).pow(2))))
-  naive = ours.map(((served_by, done)) => (served_by, Micros(2 * done)))
-  comparison = compare(reads, predictive: run_of(0, ours), alternating: run_of(0, naive))
+  predictive = List.filled_by(200, index => (ServedBy.one(:a), Micros((index + 1).pow(2))))
+  alternating = predictive.map(((served_by, done)) => (served_by, Micros(2 * done)))
+  comparison =
+    compare(reads, predictive: run_of(0, predictive), alternating: run_of(0, alternating))
 
   expect comparison.latency_rows(:read).map(row => row.join(" ")) == [
     "read latency, mean (us) 13434 26867 -50.0%",
@@ -126,8 +127,8 @@ data Row {
   operation: Operation,
   block: Size,
   count: BlockCount,
-  ours: Served,
-  naive: Served,
+  predictive: Served,
+  alternating: Served,
 }
 
 fn Row.outcome(self, served: Served) -> (ServedBy, Micros) {
@@ -138,7 +139,7 @@ fn Row.cells(self, served: Served) -> Text {
   "{if @operation is :read { served.half.name } else { "both" }} {served.latency}"
 }
 
-test "any request has exactly one line, and any read is in one half's share" (drawn: List<Row>) {
+test "any request has exactly one line, and any read is counted on one half" (drawn: List<Row>) {
   rows = each(drawn, drawn.map(row => Row { ..row, count: 1 }))
   shows_blocks = rows.any(row => row.count != 1)
 
@@ -149,8 +150,8 @@ test "any request has exactly one line, and any read is in one half's share" (dr
 
   comparison = compare(
     requested,
-    predictive: run_of(0, rows.map(row => row.outcome(row.ours))),
-    alternating: run_of(0, rows.map(row => row.outcome(row.naive))),
+    predictive: run_of(0, rows.map(row => row.outcome(row.predictive))),
+    alternating: run_of(0, rows.map(row => row.outcome(row.alternating))),
   )
 
   var output = List<u8>()
@@ -162,24 +163,24 @@ test "any request has exactly one line, and any read is in one half's share" (dr
     var request = "{index + 1} {row.arrival} {row.operation.name} {row.block}"
     if shows_blocks { request.add(" {row.count}") }
     expect lines[1 + index].words().list().join(" ")
-      == "{request} {row.cells(row.ours)} {row.cells(row.naive)}"
+      == "{request} {row.cells(row.predictive)} {row.cells(row.alternating)}"
   }
 
   summary = comparison.summary()
   reads = rows.filter(row => row.operation is :read)
   for half in Half.all {
     counts = summary.lines()[2 + Int(half)].words().filter(word => not word.starts_with("("))
-    ours = reads.count(row => row.ours.half == half)
-    naive = reads.count(row => row.naive.half == half)
-    expect counts.join(" ") == "reads on half {half.name} {ours} {naive}"
+    predictive = reads.count(row => row.predictive.half == half)
+    alternating = reads.count(row => row.alternating.half == half)
+    expect counts.join(" ") == "reads on half {half.name} {predictive} {alternating}"
   }
 
   expect summary.contains("blocks") == shows_blocks and printed.contains("blocks") == shows_blocks
   if not shows_blocks { return }
   for half in Half.all {
     counts = summary.lines()[4 + Int(half)].words().filter(word => not word.starts_with("("))
-    ours = reads.filter(row => row.ours.half == half).sum(row => Int(row.count))
-    naive = reads.filter(row => row.naive.half == half).sum(row => Int(row.count))
-    expect counts.join(" ") == "blocks read on half {half.name} {ours} {naive}"
+    predictive = reads.filter(row => row.predictive.half == half).sum(row => Int(row.count))
+    alternating = reads.filter(row => row.alternating.half == half).sum(row => Int(row.count))
+    expect counts.join(" ") == "blocks read on half {half.name} {predictive} {alternating}"
   }
 }

@@ -18,8 +18,8 @@ pub type Side {
 }
   // The queue holds the requests that were sent, in order, apart from the first few.
   claim 0 <= @served() <= @history.completions.size <= @history.requests.size
-  claim every place in 0..@queue.jobs.size {
-    @queue.jobs.items()[place].request == @history.requests[@served() + place]
+  claim every ahead in 0..@queue.jobs.size {
+    @queue.jobs.items()[ahead].request == @history.requests[@served() + ahead]
   }
 
   // Each of those few has had its own completion, and so may the one that's being served.

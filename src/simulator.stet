@@ -1,4 +1,5 @@
 // The built-in simulator of one half: a spinning disk that serves requests in the order they came.
+// A sector is a block's position on its cylinder.
 part simulator_model
 
 import ./disk { Cylinder, Geometry, Micros, turn_micros }
@@ -10,8 +11,8 @@ pub type Simulator {
   phase: Micros,
   head: Cylinder = 0,
   busy_until: Micros = 0,
-  // The place on the cylinder that comes under the head at `busy_until`.
-  next_slot: Int = 0,
+  // The sector that comes under the head at `busy_until`.
+  next_sector: Int = 0,
 }
   claim @head < @geometry.cylinders
 
@@ -47,16 +48,17 @@ pub fn Simulator.serve(edit self, request: Request) -> Completion {
   seek = @geometry.seek_micros(@head, cylinder)
 
   // Angles are measured in the time that the platter takes to turn through them.
-  slots = @geometry.blocks_per_cylinder
-  slot = request.block % slots
-  last_slot = (request.block + request.count - 1) % slots
-  block_start = slot * turn_micros / slots
-  last_block_end = (last_slot + 1) * turn_micros / slots
+  sectors = @geometry.blocks_per_cylinder
+  sector = request.block % sectors
+  last_sector = (request.block + request.count - 1) % sectors
+  block_start = sector * turn_micros / sectors
+  last_block_end = (last_sector + 1) * turn_micros / sectors
   angle_after_seek = started % turn_micros + seek + @phase
   angle_to_go = (block_start - angle_after_seek).floor_mod(turn_micros)
 
   // On a dense disk several blocks share an angle, and the head may be past this one already.
-  has_just_passed = angle_to_go == 0 and started == @busy_until and seek == 0 and slot < @next_slot
+  has_just_passed =
+    angle_to_go == 0 and started == @busy_until and seek == 0 and sector < @next_sector
   rotation = if has_just_passed { turn_micros } else { angle_to_go }
 
   crossings = (last_cylinder - cylinder) * micros_per_cylinder(@geometry)
@@ -69,7 +71,7 @@ pub fn Simulator.serve(edit self, request: Request) -> Completion {
   )
   @busy_until = started.checked_add(took) else fail Refusal.clock_overflow
   @head = last_cylinder
-  @next_slot = (last_slot + 1) % slots
+  @next_sector = (last_sector + 1) % sectors
   Completion { index: request.index, took, head: last_cylinder }
 }
 

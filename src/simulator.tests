@@ -15,10 +15,10 @@ test "the next block follows at once if it's queued, and otherwise takes a turn"
 }
 
 test "a cylinder that's read in order takes one turn, even if its blocks don't divide that" {
-  slots = each(1, 7, 7_001)
-  var simulator = Simulator.new(Geometry { cylinders: 1, blocks_per_cylinder: slots }, :a)
+  sectors = each(1, 7, 7_001)
+  var simulator = Simulator.new(Geometry { cylinders: 1, blocks_per_cylinder: sectors }, :a)
   var total = 0
-  for block in 0..slots {
+  for block in 0..sectors {
     request = Request { index: block, sent: 0, operation: :read, block, count: 1 }
     total += simulator.serve(request).took
   }
@@ -77,12 +77,12 @@ table GapUnit | micros: Int {
 // served by the first pass of its block that's later than the previous request's and that the arm
 // is in time for.
 test "each request is served the next time that its block comes round" (
-  slots: disk.Count,
-  first_slot: Size,
+  sectors: disk.BlocksPerCylinder,
+  first_sector: Size,
   half: Half,
   visits: List<Visit>,
 ) {
-  shape = Geometry { cylinders: 4, blocks_per_cylinder: each(slots, 1_000, 6_001, 16_065) }
+  shape = Geometry { cylinders: 4, blocks_per_cylinder: each(sectors, 1_000, 6_001, 16_065) }
   per_turn = shape.blocks_per_cylinder
   lead = if half is :a { 0 } else { 3_000 }
   var simulator = Simulator.new(shape, half)
@@ -91,14 +91,14 @@ test "each request is served the next time that its block comes round" (
     sent += visit.gap * visit.gap_unit.micros
     started = max(sent, done)
     arm_ready = started + shape.seek_micros(head, visit.cylinder)
-    slot = (first_slot + visit.past_first) % per_turn
-    var pass = slot
+    sector = (first_sector + visit.past_first) % per_turn
+    var pass = sector
     while pass <= last_pass or pass * 6_000 / per_turn - lead < arm_ready { pass += per_turn }
 
     done = (pass + 1) * 6_000 / per_turn - lead
     last_pass = pass
     head = visit.cylinder
-    block = head * per_turn + slot
+    block = head * per_turn + sector
     request = Request { index, sent, operation: :read, block, count: 1 }
     expect simulator.serve(request) == Completion { index, took: done - started, head }
   }

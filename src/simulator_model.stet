@@ -1,15 +1,15 @@
 // The disk as if it could only serve one block at a time, for the claims. None of this is built.
 part of simulator
 
-spec data State { head: Int, busy_until: Int, next_slot: Int }
+spec data State { head: Int, busy_until: Int, next_sector: Int }
 
 spec fn Simulator.state(self) -> State {
-  State { head: @head, busy_until: @busy_until, next_slot: @next_slot }
+  State { head: @head, busy_until: @busy_until, next_sector: @next_sector }
 }
 
-// The angle at which this place on a cylinder begins.
-spec fn Simulator.angle_of(self, slot: Int) -> Int {
-  slot * turn_micros / @geometry.blocks_per_cylinder
+// The angle at which this sector begins.
+spec fn Simulator.angle_of(self, sector: Int) -> Int {
+  sector * turn_micros / @geometry.blocks_per_cylinder
 }
 
 spec fn Simulator.seek_between(self, from: Int, to: Int) -> Int {
@@ -22,17 +22,17 @@ spec fn Simulator.seek_between(self, from: Int, to: Int) -> Int {
 
 // Serves a request for one block, on a disk of this shape that's in the state `before`.
 spec fn Simulator.after_block(self, before: State, sent: Int, block: Int) -> State {
-  slots = @geometry.blocks_per_cylinder
-  slot = block % slots
-  seek = @seek_between(before.head, block / slots)
+  sectors = @geometry.blocks_per_cylinder
+  sector = block % sectors
+  seek = @seek_between(before.head, block / sectors)
   arm_ready = max(sent, before.busy_until) + seek
-  wait = (@angle_of(slot) - arm_ready - @phase).floor_mod(turn_micros)
-  has_just_passed = wait == 0 and arm_ready == before.busy_until and slot < before.next_slot
+  wait = (@angle_of(sector) - arm_ready - @phase).floor_mod(turn_micros)
+  has_just_passed = wait == 0 and arm_ready == before.busy_until and sector < before.next_sector
   reached = arm_ready + if has_just_passed { turn_micros } else { wait }
   State {
-    head: block / slots,
-    busy_until: reached + @angle_of(slot + 1) - @angle_of(slot),
-    next_slot: (slot + 1) % slots,
+    head: block / sectors,
+    busy_until: reached + @angle_of(sector + 1) - @angle_of(sector),
+    next_sector: (sector + 1) % sectors,
   }
 }
 
@@ -46,16 +46,16 @@ spec fn Simulator.after_blocks(self, sent: Int, first: Int, last: Int) -> State 
 
 // Whether the head is just leaving this block.
 spec fn Simulator.is_leaving(self, state: State, block: Int) -> Bool {
-  slots = @geometry.blocks_per_cylinder
-  state.head == block / slots
-    and state.next_slot == (block % slots + 1) % slots
-    and (state.busy_until + @phase - @angle_of(block % slots + 1)).floor_mod(turn_micros) == 0
+  sectors = @geometry.blocks_per_cylinder
+  state.head == block / sectors
+    and state.next_sector == (block % sectors + 1) % sectors
+    and (state.busy_until + @phase - @angle_of(block % sectors + 1)).floor_mod(turn_micros) == 0
 }
 
 // When a sweep over the whole disk leaves this block, counted from the start of block 0.
 spec fn Simulator.sweep_time(self, block: Int) -> Int {
-  slots = @geometry.blocks_per_cylinder
-  block / slots * micros_per_cylinder(@geometry) + @angle_of(block % slots + 1)
+  sectors = @geometry.blocks_per_cylinder
+  block / sectors * micros_per_cylinder(@geometry) + @angle_of(block % sectors + 1)
 }
 
 proof fn the_next_block_follows(simulator: Simulator, before: State, sent: Int, block: Int) {
@@ -65,13 +65,13 @@ proof fn the_next_block_follows(simulator: Simulator, before: State, sent: Int, 
   claim simulator.after_block(before, sent, block).busy_until
     == before.busy_until + simulator.sweep_time(block) - simulator.sweep_time(block - 1)
 
-  slots = simulator.geometry.blocks_per_cylinder
+  sectors = simulator.geometry.blocks_per_cylinder
 
   // This is the case where the arm moves on to the next cylinder.
-  if block % slots == 0 {
-    prove (block - 1) / slots == block / slots - 1 and (block - 1) % slots == slots - 1
-    prove simulator.angle_of(slots) == turn_micros and simulator.angle_of(0) == 0
-    prove block / slots < simulator.geometry.cylinders
+  if block % sectors == 0 {
+    prove (block - 1) / sectors == block / sectors - 1 and (block - 1) % sectors == sectors - 1
+    prove simulator.angle_of(sectors) == turn_micros and simulator.angle_of(0) == 0
+    prove block / sectors < simulator.geometry.cylinders
   }
 }
 

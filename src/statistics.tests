@@ -20,7 +20,7 @@ test "a summary meets the definitions" (drawn: Latencies) {
   expect summary.max == latencies.max()
   expect 2 * (summary.mean * count - latencies.sum()).abs() <= count
 
-  // A percentile is the least latency that covers that share of them.
+  // A percentile is the least latency that covers that percentage of them.
   for (found, percent) in [(summary.median, 50), (summary.p99, 99)] {
     expect 100 * latencies.count(latency => latency <= found) >= percent * count
     expect 100 * latencies.count(latency => latency < found) < percent * count

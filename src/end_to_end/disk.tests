@@ -37,7 +37,7 @@ test "the simulator serves requests of several blocks, up to the end of the disk
   })
 }
 
-test "the simulator keeps its place on a dense disk, and refuses a block past its end"
+test "the simulator knows which block has just passed, and refuses a block past its end"
     with scenarios {
   with_tool(() => {
     input = "1 0 write 6\n2 0 read 6\n3 20000 read 16064 2\n4 40000 read 32130\n"
