@@ -21,10 +21,11 @@
     standard error. Messages that can't be passed on are lost, and don't change the exit code.
 
 ## Other rules
-- A held read holds up no other request, so blocks that are rewritten without a break keep their
-  readers waiting until the first break. It counts as held once, however many writes it waits for.
-  It can share only once it's released, and then counts as both held and shared. Of the same reads
-  that are released together, the first is sent and the rest share its answer, unless it takes 0 us.
+- A held read holds up no other request, and also waits for later writes of its blocks. So blocks
+  that are rewritten without a break keep their readers waiting until the first break. It counts as
+  held once, however many writes it waits for. It can share only once it's released, and then counts
+  as both held and shared. Of the same reads that are released together, the first is sent and the
+  rest share its answer, unless it takes 0 us.
 - Within one microsecond, completions come first, then the reads that they release, and then
   arrivals. Reads and arrivals keep the trace's order. A request may take 0 us, and then it too
   completes before the next read is routed.
